@@ -1,0 +1,100 @@
+// The recipient table: CSV with a header row. One column holds each recipient's id, which is how
+// a later run knows them even if rows have been mended, added or sorted.
+import csv
+import system
+import unicode
+import ./template { Template }
+
+// The id is "" if its cell is blank. `line` is where the row starts in the file.
+pub data Recipient { line: Size, id: Text, cells: List<Text> }
+
+pub type Table {
+  pub readonly columns: List<Text>,
+  pub readonly id_column: Text,
+  pub readonly recipients: List<Recipient>,
+}
+
+pub type TableError =
+  | not_csv(csv.ParseError)
+  | no_header
+  | repeated_column(Text)
+  | no_id_column(Text)
+  | repeated_id(id: Text, first_line: Size, second_line: Size)
+
+pub TableError is Shown {
+  fn text(self) -> LogLine {
+    match self {
+      :not_csv(cause) => "line {cause.line}: {cause.kind.message()}"
+      :no_header => "the table has no header row"
+      :repeated_column(name) => "two columns are named {name}"
+      :no_id_column(name) => "there's no column named {name} to take the ids from"
+      :repeated_id(id, first, second) =>
+        "lines {first} and {second} have the same id, {id}. Mend one, or choose a column with --id"
+    }
+  }
+}
+
+// The ids are in the first column, unless `id_column` names another.
+pub fn Table.parse(source: Str, id_column: Str? = none) -> Table {
+  var reader = csv.reader(source, ',')
+  columns = next_row(edit reader) else fail TableError.no_header
+  var names = Set<Text>()
+  for name in columns {
+    if name != "" and not names.add(name) { fail TableError.repeated_column(name) }
+  }
+
+  id_name = id_column else columns[0]
+  id_at = columns.find_where(name => name == id_name) else fail TableError.no_id_column(id_name)
+
+  var recipients = List<Recipient>(), line_of = Map<Text, Size>()
+  while next_row(edit reader) is some(cells) {
+    id: Text = cells.get(id_at) else ""
+    if id != "" and line_of.put(id, reader.line) is some(earlier) {
+      fail TableError.repeated_id(id, earlier, reader.line)
+    }
+
+    recipients.push(Recipient { line: reader.line, id, cells })
+  }
+
+  Table { columns, id_column: id_name, recipients }
+}
+
+// Trims each cell, and skips the rows of bare commas that spreadsheets leave.
+fn next_row(edit reader: csv.Reader) -> List<Text>? {
+  while (reader.next() catch e { fail TableError.not_csv(e) }) {
+    cells = reader.row.map(cell => Text(unicode.trim(cell)))
+    if cells.any(cell => cell != "") { return cells }
+  }
+
+  none
+}
+
+pub fn Table.find(self, id: Str) -> read Recipient? {
+  @recipients.first_where(recipient => recipient.id == id)
+}
+
+// Why a recipient is set aside.
+pub type Problem = missing(columns: List<Text>) | extra_cells
+
+pub Problem is Shown {
+  fn text(self) -> LogLine {
+    match self {
+      :missing(columns) => "no value for {system.unquoted_line(columns.join(", "))}"
+      :extra_cells => "more cells than the header has (put quotes around a value with a comma)"
+    }
+  }
+}
+
+pub fn Table.problem_with(self, recipient: Recipient, template: Template) -> Problem? {
+  claim (result is none)
+    == (recipient.id != ""
+      and recipient.cells.size <= @columns.size
+      and template.missing_columns(recipient.cells).is_empty())
+
+  // A stray comma moves every later value into the wrong column.
+  if recipient.cells.size > @columns.size { return :extra_cells }
+
+  var missing = template.missing_columns(recipient.cells).map(column => @columns[column])
+  if recipient.id == "" { missing.push_unique(@id_column) }
+  if missing.is_empty() { none } else { :missing(missing) }
+}

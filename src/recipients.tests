@@ -1,0 +1,37 @@
+fn problems(source: Str) -> List<Problem?> {
+  table = Table.parse(source)
+  template = Template.parse(`{{name}} owes {{fee}}`, table.columns)
+  table.recipients.map(recipient => table.problem_with(recipient, template))
+}
+
+test "a spreadsheet's export is read, with each row's line" {
+  table = Table.parse("\u{feff}id, name,,\r\n1,\"Lee,\nAnn\",,\r\n,,,\r\n\r\n 2 ,Bo,,\r\n")
+  expect table.columns == ["id", "name", "", ""] and table.id_column == "id"
+  expect table.recipients == [
+    Recipient { line: 2, id: "1", cells: ["1", "Lee,\nAnn", "", ""] },
+    Recipient { line: 6, id: "2", cells: ["2", "Bo", "", ""] },
+  ]
+}
+
+test "another column can hold the ids" {
+  source = "name,account\nAnn,7\nAnn,8\n"
+  expect Table.parse(source) fails TableError.repeated_id("Ann", 2, 3)
+  expect Table.parse(source, "account").find("8")?.line == 3
+  expect Table.parse(source, "number") fails TableError.no_id_column("number")
+}
+
+test "a table that can't be trusted is refused whole" {
+  expect Table.parse("\n") fails TableError.no_header
+  expect Table.parse("id,name,name\n") fails TableError.repeated_column("name")
+  expect Table.parse("id,name\n1,\"Ann\n2,Bo\n") fails TableError.not_csv(_)
+}
+
+test "a row is set aside for what it lacks, and not for a column that isn't used" {
+  header = "id,name,fee,note\n"
+  expect problems(header + "1,Ann,5,\n2,Bo,0\n") == [none, none]
+  expect problems(header + "1,\u{a0} ,5,x\n2\n")
+    == [Problem.missing(["name"]), Problem.missing(["name", "fee"])]
+  expect problems(header + ",Ann,5,\n,Bo,5,\n")
+    == [Problem.missing(["id"]), Problem.missing(["id"])]
+  expect problems(header + "1,Lee, Ann,5,\n") == [Problem.extra_cells]
+}
