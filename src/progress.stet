@@ -1,0 +1,98 @@
+// What has become of each letter, and the file that keeps it between runs.
+import io
+import json { Json }
+
+// A letter with no mark is in line. It's marked as offered before its first byte is written, so
+// one that a later run finds that way may or may not have been read.
+pub type Mark = offered | uncertain | handed_over
+
+pub type Progress {
+  pub id_column: Text? = none,
+  pub readonly marks: Map<Text, Mark>,  // by recipient's id
+}
+  claim every method { keeps_handed_over(old @marks, @marks) }
+
+pub Progress is Json { is_saved = true }
+
+pub fn Progress.new() -> Progress { Progress { marks: Map() } }
+
+pub spec fn keeps_handed_over(was: Map<Text, Mark>, now: Map<Text, Mark>) -> Bool {
+  every id, mark in was {
+    if mark == :handed_over { now.get(id) == :handed_over }
+  }
+}
+
+// Only `id` has changed, and it now has `mark`.
+pub spec fn only_sets(was: Map<Text, Mark>, now: Map<Text, Mark>, id: Str, mark: Mark?) -> Bool {
+  now.get(id) == mark and every other: Text { other == id or now.get(other) == was.get(other) }
+}
+
+pub fn Progress.offer(edit self, id: Str) {
+  require not @marks.has(id)
+  claim only_sets(old @marks, @marks, id, :offered)
+
+  @marks[id] = :offered
+}
+
+// How an offer ended. It's interrupted if the server stopped while the reader still had the letter.
+pub table Outcome | mark: Mark? {
+  drained         | :handed_over
+  abandoned       | none
+  interrupted     | :uncertain
+}
+
+pub fn Progress.settle(edit self, id: Str, outcome: Outcome) {
+  require @marks.get(id) == :offered
+  claim only_sets(old @marks, @marks, id, outcome.mark)
+
+  if outcome.mark is some(mark) { @marks[id] = mark } else { @marks.swap_remove(id) }
+}
+
+// Takes account of a run that ended in the middle of an offer.
+pub fn Progress.recover(edit self) {
+  claim every id: Text {
+    @marks.get(id)
+      == if (old @marks).get(id) == :offered { :uncertain } else { (old @marks).get(id) }
+  }
+
+  for _, edit mark in @marks {
+    if mark == :offered { mark = :uncertain }
+  }
+}
+
+// The right to change a progress file, which one process has at a time.
+pub type ProgressFile { path: Path, lock: io.Lock }
+
+pub type FileError = in_use | damaged(json.Error)
+
+pub FileError is Shown {
+  fn text(self) -> LogLine {
+    match self {
+      :in_use => "a server is using the progress file, so stop it first"
+      :damaged(cause) => "the progress file is damaged: {cause}"
+    }
+  }
+}
+
+pub fn ProgressFile.open(path: Path) -> ProgressFile {
+  // The wait outlasts a command that only looks.
+  lock = io.lock("{path}.lock", 1s) catch io.Error { reason: :busy, .. } { fail FileError.in_use }
+  ProgressFile { path, lock }
+}
+
+pub fn ProgressFile.load(self) -> Progress {
+  var progress = read_progress(@path)
+  progress.recover()
+  progress
+}
+
+pub fn ProgressFile.save(self, progress: Progress) {
+  claim if succeeds { io.save returned _ }
+
+  io.save(@path, json.pretty(json.encode(progress)) + "\n")
+}
+
+fn read_progress(path: Path) -> Progress {
+  saved = io.read(path) catch io.Error { reason: :missing, .. } { return Progress.new() }
+  json.decode_saved<Progress>(saved) catch e { fail FileError.damaged(e) }
+}

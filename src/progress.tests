@@ -1,0 +1,31 @@
+import system { FakeDisk }
+
+with Fs, Disk, FileInfo, FileControl = FakeDisk.new()
+
+test "the next run finds each outcome, and an offer with none is uncertain" {
+  var progress = Progress { id_column: "account", marks: Map() }
+  for outcome in Outcome.all {
+    progress.offer(outcome.name)
+    progress.settle(outcome.name, outcome)
+  }
+
+  progress.offer("crashed")
+  ProgressFile.open("progress").save(progress)
+
+  loaded = ProgressFile.open("progress").load()
+  expect loaded.id_column == "account" and loaded.marks.size == 3
+  expect loaded.marks["drained"] == :handed_over and not loaded.marks.has("abandoned")
+  expect loaded.marks["interrupted"] == :uncertain and loaded.marks["crashed"] == :uncertain
+}
+
+test "a missing file is a fresh start, and a damaged one isn't" {
+  file = ProgressFile.open("progress")
+  expect file.load() == Progress.new()
+  Fs.files["progress"] = copy each("", `{}`, `{"marks":{"1":"sent"}}`, `{"marks":{"1":`).bytes
+  expect file.load() fails FileError.damaged(_)
+}
+
+test "only one process at a time can change the file" {
+  _first = ProgressFile.open("progress")
+  expect ProgressFile.open("progress") fails FileError.in_use
+}
