@@ -1,0 +1,78 @@
+// Named pipes in memory, with a reader's side for tests to act on.
+import tasks
+import ./pipes { PipeId, Pipes }
+
+// Small, so that a letter takes several writes.
+pub const capacity = 8
+
+data FakePipe { unread: List<u8> = [], readers: Int = 0, has_writer: Bool = true }
+
+// An index into `all`. Unlike a PipeId, it outlasts a run of the server.
+pub type Inode = Int
+
+pub shared type FakePipes {
+  all: List<FakePipe> = [],
+  held: Map<PipeId, Inode> = Map(),
+  pub at_path: Inode? = none,
+}
+
+pub fn FakePipes.new() -> FakePipes { FakePipes {} }
+
+pub FakePipes is Pipes {
+  fn create(edit self, pipe: PipeId) {
+    @held[pipe] = @all.size
+    @all.push(FakePipe {})
+  }
+
+  fn adopt(edit self, pipe: PipeId) -> Bool {
+    inode = @at_path else return false
+    @held[pipe] = inode
+    @all[inode].has_writer = true
+    true
+  }
+
+  fn publish(edit self, pipe: PipeId) { @at_path = @held[pipe] }
+  fn withdraw(edit self) { @at_path = none }
+  fn has_reader(self, pipe: PipeId) -> Bool { @all[@held[pipe]].readers > 0 }
+  fn is_empty(self, pipe: PipeId) -> Bool { @all[@held[pipe]].unread.is_empty() }
+
+  fn write(edit self, pipe: PipeId, bytes: [u8]) -> Size {
+    edit target = @all[@held[pipe]]
+    if target.readers == 0 { return 0 }
+    accepted = bytes.first_items(capacity - target.unread.size)
+    target.unread.extend(accepted)
+    accepted.size
+  }
+
+  fn close(edit self, pipe: PipeId) {
+    @all[@held[pipe]].has_writer = false
+    @held.swap_remove(pipe)
+  }
+}
+
+pub fn FakePipes.count(self) -> Int { @all.size }
+
+// What the system does when the server's process ends.
+pub fn FakePipes.close_all(edit self) {
+  for edit pipe in @all { pipe.has_writer = false }
+  @held.clear()
+}
+
+pub fn FakePipes.enter(edit self, inode: Inode) { @all[inode].readers += 1 }
+pub fn FakePipes.leave(edit self, inode: Inode) { @all[inode].readers -= 1 }
+
+// Opens the pipe that's at the public path.
+pub fn FakePipes.open(edit self) -> Inode? {
+  inode = try @at_path
+  @enter(inode)
+  inode
+}
+
+// Returns the bytes that are ready, or none at the end of the file.
+pub fn FakePipes.read(edit self, inode: Inode, max_bytes: Int) -> List<u8>? {
+  edit pipe = @all[inode]
+  if pipe.unread.is_empty() and not pipe.has_writer { return none }
+  bytes = copy pipe.unread.first_items(max_bytes)
+  pipe.unread.remove_range(0, bytes.size)
+  bytes
+}

@@ -1,0 +1,84 @@
+// Keeps successive readers apart, by giving each a pipe of its own.
+//
+// Nothing is written to the pipe at the public path. When a reader opens it, another pipe takes its
+// place, and only then may the reader have a turn. So one that reopens the path, however quickly,
+// can't get back into the pipe that had its last letter.
+import ./pipes { PipeId, Pipes }
+
+pub type Lobby {
+  front: PipeId,  // the pipe at the public path
+
+  // Pipes that were at the front, oldest first. One whose reader has gone is kept as a spare, and
+  // still watched: an open that found it just before it was replaced may not have finished yet.
+  behind: List<PipeId>,
+  next_id: PipeId,
+}
+  claim @front < @next_id and not @behind.has(@front)
+  claim every pipe in @behind { pipe < @next_id }
+  claim every i in 0..@behind.size {
+    every j in 0..i { @behind[i] != @behind[j] }
+  }
+  claim every method {
+    every pipe: PipeId {
+      if (old self).has_given_out(pipe) { @has_given_out(pipe) }
+    }
+  }
+
+pub spec fn Lobby.has_given_out(self, pipe: PipeId) -> Bool {
+  pipe < @next_id and pipe != @front and not @behind.has(pipe)
+}
+
+pub fn Lobby.open() -> Lobby {
+  if not Pipes.adopt(0) { Pipes.create(0) }
+  Pipes.publish(0)
+  Lobby { front: 0, behind: [], next_id: 1 }
+}
+
+// Moves a newly arrived reader out of the next one's way.
+pub fn Lobby.admit(edit self) {
+  // A pipe that may have had a letter in it never comes back to the public path.
+  claim before Pipes.publish(pipe) { not (old self).has_given_out(pipe) }
+  claim if succeeds { last Pipes.publish(pipe) returned _ and pipe == @front }
+
+  if Pipes.has_reader(@front) {
+    var spare = @next_id
+    if @find_behind(with_reader: false) is some(at) {
+      spare = @behind.remove(at)
+    } else {
+      Pipes.create(spare)
+      @next_id += 1
+    }
+
+    @behind.push(@front)
+    @front = spare
+  }
+
+  // This also puts the pipe back if someone has removed it.
+  Pipes.publish(@front)
+}
+
+// Gives out the pipe of the reader who has waited longest, for one letter.
+pub fn Lobby.next_turn(edit self) -> PipeId? {
+  // No pipe is given out twice, or while it's at the public path.
+  claim if succeeds and result is some(pipe) {
+    not (old self).has_given_out(pipe)
+      and @has_given_out(pipe)
+      and last Pipes.publish(published) returned _
+      and published != pipe
+  }
+
+  @admit()
+
+  // The reader has to be seen after its pipe has left the front. One that was only seen before may
+  // have gone, and be on its way back into the same pipe.
+  at = try @find_behind(with_reader: true)
+  @behind.remove(at)
+}
+
+fn Lobby.find_behind(self, with_reader: Bool) -> Size? {
+  for at, pipe in @behind {
+    if Pipes.has_reader(pipe) == with_reader { return at }
+  }
+
+  none
+}

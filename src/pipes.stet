@@ -1,0 +1,33 @@
+// What the server needs of the system's named pipes. It has several, each with a private name, and
+// one of them is also at the public path. It holds the writing end of each until it closes it, so
+// a reader waits for bytes and doesn't see an early end of file.
+import io
+
+pub type PipeId = Int
+
+pub port Pipes {
+  // Makes a pipe that no reader can reach yet.
+  create(pipe: PipeId) fails io.Error
+
+  // Takes over a pipe that's already at the public path, where a reader may be waiting. Returns
+  // false if the path is free.
+  adopt(pipe: PipeId) -> Bool fails io.Error
+
+  // Puts this pipe at the public path, unless it's there. It replaces the last one in one step.
+  publish(pipe: PipeId) fails io.Error
+
+  // Leaves nothing at the public path.
+  withdraw() fails io.Error
+
+  has_reader(pipe: PipeId) -> Bool fails io.Error
+
+  // Whether all that was written has been read.
+  is_empty(pipe: PipeId) -> Bool fails io.Error
+
+  // Writes what fits, without waiting, and returns how many bytes that was.
+  write(pipe: PipeId, bytes: [u8]) -> Size fails io.Error
+    guarded claim if succeeds { result <= bytes.size }
+
+  // Removes the pipe. Its reader gets what's still in it, and then an end of file.
+  close(pipe: PipeId) fails io.Error
+}
