@@ -1,5 +1,6 @@
 // Named pipes in memory, with a reader's side for tests to act on.
-import tasks
+import io
+import sim
 import ./pipes { PipeId, Pipes }
 
 // Small, so that a letter takes several writes.
@@ -18,25 +19,48 @@ pub shared type FakePipes {
 
 pub fn FakePipes.new() -> FakePipes { FakePipes {} }
 
+// In a simulation, any operation may fail.
+fn may_fail(operation: Str) {
+  if sim.should_fail(operation) { fail io.error("pipe", :other) }
+}
+
 pub FakePipes is Pipes {
-  fn create(edit self, pipe: PipeId) {
+  fn create(edit self, pipe: PipeId) fails io.Error {
+    may_fail("create")
     @held[pipe] = @all.size
     @all.push(FakePipe {})
   }
 
-  fn adopt(edit self, pipe: PipeId) -> Bool {
+  fn adopt(edit self, pipe: PipeId) -> Bool fails io.Error {
+    may_fail("adopt")
     inode = @at_path else return false
     @held[pipe] = inode
     @all[inode].has_writer = true
     true
   }
 
-  fn publish(edit self, pipe: PipeId) { @at_path = @held[pipe] }
-  fn withdraw(edit self) { @at_path = none }
-  fn has_reader(self, pipe: PipeId) -> Bool { @all[@held[pipe]].readers > 0 }
-  fn is_empty(self, pipe: PipeId) -> Bool { @all[@held[pipe]].unread.is_empty() }
+  fn publish(edit self, pipe: PipeId) fails io.Error {
+    may_fail("publish")
+    @at_path = @held[pipe]
+  }
 
-  fn write(edit self, pipe: PipeId, bytes: [u8]) -> Size {
+  fn withdraw(edit self) fails io.Error {
+    may_fail("withdraw")
+    @at_path = none
+  }
+
+  fn has_reader(self, pipe: PipeId) -> Bool {
+    may_fail("has_reader")
+    @all[@held[pipe]].readers > 0
+  }
+
+  fn is_empty(self, pipe: PipeId) -> Bool {
+    may_fail("is_empty")
+    @all[@held[pipe]].unread.is_empty()
+  }
+
+  fn write(edit self, pipe: PipeId, bytes: [u8]) -> Size fails io.Error {
+    may_fail("write")
     edit target = @all[@held[pipe]]
     if target.readers == 0 { return 0 }
     accepted = bytes.first_items(capacity - target.unread.size)
@@ -44,7 +68,8 @@ pub FakePipes is Pipes {
     accepted.size
   }
 
-  fn close(edit self, pipe: PipeId) {
+  fn close(edit self, pipe: PipeId) fails io.Error {
+    may_fail("close")
     @all[@held[pipe]].has_writer = false
     @held.swap_remove(pipe)
   }

@@ -1,0 +1,98 @@
+// Offers one letter to one reader, and records how that ended.
+import tasks
+import ./lobby { Lobby }
+import ./pipes { PipeId, Pipes }
+import ./progress { Outcome, Progress, ProgressFile, only_sets }
+
+// How long a reader may take to finish its letter once the server has been told to stop.
+pub const grace = 3s
+
+// How long a reader may take before the clerk is told. It keeps its turn all the same.
+const patience = 10s
+
+pub data Letter { id: Text, text: Text }
+
+// The pipe is left open, so that its reader sees no end of file until the outcome has been saved.
+pub fn offer(
+  letter: Letter,
+  pipe: PipeId,
+  edit lobby: Lobby,
+  edit progress: Progress,
+  file: ProgressFile,
+) -> Outcome {
+  require not progress.marks.has(letter.id)
+
+  // A crash can't hide that the letter may have gone out.
+  claim before transfer(_, _, _) {
+    last save(_, saved) returned _ and saved.marks.get(letter.id) == :offered
+  }
+
+  // What's saved is what happened.
+  claim before save(_, saved) {
+    only_sets(old progress.marks, saved.marks, letter.id, :offered)
+      or (last transfer returned ended
+        and only_sets(old progress.marks, saved.marks, letter.id, ended.mark))
+  }
+
+  claim if succeeds {
+    only_sets(old progress.marks, progress.marks, letter.id, result.mark)
+  }
+
+  claim if succeeds { last transfer returned ended and ended == result }
+  claim if succeeds {
+    last save(_, saved) returned _ and identical(saved, progress)
+  }
+
+  progress.offer(letter.id)
+  save(file, progress)
+  outcome = transfer(letter, pipe, edit lobby)
+  progress.settle(letter.id, outcome)
+  save(file, progress)
+  outcome
+}
+
+// A signal mustn't cost the record of a letter.
+fn save(file: ProgressFile, progress: Progress) {
+  claim if succeeds {
+    last ProgressFile.save(_, saved) returned _ and identical(saved, progress)
+  }
+
+  tasks.uncanceled(forever, () => file.save(progress))
+}
+
+// Feeds the letter to the pipe until the reader has drained it or gone.
+fn transfer(letter: Letter, pipe: PipeId, edit lobby: Lobby) -> Outcome {
+  text = letter.text.bytes
+  var sent = 0, last_progress = Clock.monotonic(), stop_at: MonotonicTime? = none
+  var has_warned = false
+  loop {
+    if sent < text.size {
+      count = Pipes.write(pipe, text[sent..])
+      sent += count
+      if count > 0 { last_progress = Clock.monotonic() }
+    }
+
+    // The order matters. Asked second, this would take a reader that finished and left between the
+    // two questions for one that quit, and its letter would go out twice.
+    has_reader = Pipes.has_reader(pipe)
+    if sent == text.size and Pipes.is_empty(pipe) { return :drained }
+    if not has_reader { return :abandoned }
+
+    now = Clock.monotonic()
+    if stop_at is none and tasks.is_canceled() { stop_at = now + grace }
+    if stop_at is some(deadline) and now >= deadline { return :interrupted }
+    if not has_warned and now - last_progress >= patience {
+      Log.line("waiting for the reader of {letter.id} to finish or quit")
+      has_warned = true
+    }
+
+    lobby.admit()
+    pause(now - last_progress)
+  }
+}
+
+// The system gives no notice when a pipe is opened or emptied, so the server looks: often just
+// after something has happened, and less often as things stay quiet.
+pub fn pause(quiet_for: Duration) {
+  _ = tasks.uncanceled(forever, () => tasks.sleep(min(max(quiet_for / 10, 1ms), 20ms)))
+}

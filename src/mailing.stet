@@ -1,0 +1,22 @@
+// A template and its recipients, and where each recipient's letter stands.
+import ./progress { Mark, Progress }
+import ./recipients { Problem, Recipient, Table }
+import ./template { Template }
+
+pub data Mailing { template: Template, table: Table }
+
+pub type Standing = in_line | set_aside(Problem) | marked(Mark)
+
+// A mark comes first, since a later edit to a row doesn't undo what happened to its letter.
+pub fn Mailing.standing(self, recipient: Recipient, progress: Progress) -> Standing {
+  claim (result is :in_line)
+    == (not progress.marks.has(recipient.id) and @table.problem_with(recipient, @template) is none)
+
+  if progress.marks.get(recipient.id) is some(mark) { return :marked(mark) }
+  if @table.problem_with(recipient, @template) is some(problem) { return :set_aside(problem) }
+  :in_line
+}
+
+pub fn Mailing.count_in_line(self, progress: Progress) -> Int {
+  @table.recipients.count(recipient => @standing(recipient, progress) is :in_line)
+}

@@ -1,0 +1,135 @@
+import io
+import sim
+import system { FakeDisk, FakeLog }
+import ./fake_pipes { FakePipes }
+import ./recipients { Table }
+import ./template { Template }
+
+with Pipes = FakePipes.new(), Log = FakeLog.new(), Fs, Disk, FileInfo, FileControl = FakeDisk.new()
+
+// No letter begins like another, or ends like any, so a scrap can't pass for a beginning.
+const letters: List<(Text, Text)> = [
+  ("1", "Ann owes 5."),
+  ("3", "Cy owes 70."),
+  ("4", "Di owes 8."),
+]
+
+fn run_server() {
+  table = Table.parse("id,name,fee\n1,Ann,5\n2,Bo,\n3,Cy,70\n4,Di,8\n")
+  template = Template.parse(`{{name}} owes {{fee}}.`, table.columns)
+  file = ProgressFile.open("progress")
+  var progress = file.load()
+  serve(Mailing { template, table }, edit progress, file)
+}
+
+// One reader's turn. It may stall first, and it quits after `quits_after` bytes.
+data Visit { stalls: Bool = false, quits_after: ByteCount? = none }
+type ByteCount = Int where 0 <= it <= 12
+
+// Returns what the reader got, or none if there's no pipe.
+fn visit(plan: Visit) -> Text? {
+  inode = try Pipes.open()
+  if plan.stalls { _ = tasks.sleep(200ms) }
+
+  var received = List<u8>(), delay = 1ms
+  limit = plan.quits_after else 99
+  while received.size < limit {
+    bytes = Pipes.read(inode, limit - received.size) else break
+    received.extend(bytes)
+    delay = if bytes.is_empty() { min(delay * 2, 1s) } else { 1ms }
+    if bytes.is_empty() and tasks.sleep(delay) != :woke { break }
+  }
+
+  Pipes.leave(inode)
+  received.utf8_lossy()
+}
+
+// Makes these visits one straight after another, and then reads whole letters until none is left.
+// It backs off while the server is down, since a simulated outage can last for minutes.
+fn read_all(visits: [Visit]) -> List<Text> {
+  var delay = 1ms
+  while Pipes.at_path is none and tasks.sleep(delay) == :woke { delay = min(delay * 2, 10s) }
+
+  var readings = visits.filter_map(plan => visit(plan))
+  while not tasks.is_canceled() and visit(Visit {}) is some(text) {
+    readings.push(text)
+    delay = if text.is_empty() { min(delay * 2, 10s) } else { 1ms }
+    if text.is_empty() { _ = tasks.sleep(delay) }
+  }
+
+  readings
+}
+
+// The server's process, which closes its pipes however it ends.
+fn run_process() {
+  run_server() catch _ {}
+  Pipes.close_all()
+}
+
+test "each reader gets the next letter, and then the path is gone" {
+  (_, readings) = tasks.all(run_process, () => read_all([]))
+  expect readings == ["Ann owes 5.", "Cy owes 70.", "Di owes 8."]
+}
+
+test "a letter is offered from the top until a reader takes all of it" (visits: List<Visit>) {
+  (_, readings) = tasks.all(run_process, () => read_all(visits))
+
+  var next = 0
+  for reading in readings.filter(text => text != "") {
+    expect letters[next].1.starts_with(reading)
+    if reading == letters[next].1 { next += 1 }
+  }
+
+  expect next == letters.size
+}
+
+test "a run that's stopped leaves its place for the next" {
+  first = tasks.cancel_when(
+    () => {
+      run_process()
+      tasks.is_canceled()
+    },
+    () => {
+      _ = tasks.sleep(1s)
+      expect visit(Visit {}) == "Ann owes 5." and visit(Visit { quits_after: 4 }) == "Cy o"
+    },
+  )
+  expect first
+  (_, readings) = tasks.all(run_process, () => read_all([]))
+  expect readings == ["Cy owes 70.", "Di owes 8."]
+}
+
+// `marks[id]` also checks that no letter is still in line at the end.
+test "through crashes and a failing disk, a letter is read once or else is uncertain" {
+  var readings = simulate(
+    () => tasks.cancel_when(
+      () => read_all([Visit {}, Visit { quits_after: 9 }]),
+      () => sim.with_crashes(() => {
+        Pipes.close_all()
+        run_process()
+        _ = tasks.sleep(5s)  // The last reader finishes in this time.
+      }),
+    )
+  )
+
+  // The power fails, and then a run with no faults serves what's left.
+  Disk.restart(Sim.below(9))
+  Pipes.close_all()
+  Pipes.at_path = none
+  readings.append(
+    tasks.cancel_when(
+      () => read_all([]),
+      () => {
+        run_process()
+        _ = tasks.sleep(5s)
+      },
+    )
+  )
+
+  marks = ProgressFile.open("progress").load().marks
+  for reading in readings { expect letters.any(((_, text)) => text.starts_with(reading)) }
+  for (id, text) in letters {
+    copies = readings.count(reading => reading == text)
+    expect if marks[id] == :handed_over { copies == 1 } else { copies <= 1 }
+  }
+}
