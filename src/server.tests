@@ -1,4 +1,3 @@
-import io
 import sim
 import system { FakeDisk, FakeLog }
 import ./fake_pipes { FakePipes }

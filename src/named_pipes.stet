@@ -1,0 +1,151 @@
+// Pipes, on Linux. The private names are in the folder PATH.pipes, which is beside the public path
+// because a hard link and a rename only work within one file system.
+import exec
+import file_details
+import io
+import net
+import tasks
+import unix
+import ./pipes { PipeId, Pipes }
+
+// Letters are personal, and whoever can read a pipe can take them.
+const owner_only = 0o600
+
+// How long an open that has already found a pipe gets to finish. If it finished after the pipe's
+// writing end had closed, it would wait for a writer forever.
+const straggler_time = 100ms
+
+pub type NamedPipes {
+  path: Path,
+  folder: Path,
+  lock: io.Lock,
+  writers: Map<PipeId, net.Conn>,
+  published: unix.Metadata?,  // the pipe of ours that was last at the public path
+}
+
+// Fails with `busy` if another server has this path.
+pub fn NamedPipes.open(path: Path) -> NamedPipes {
+  folder: Path = "{path}.pipes"
+  io.make_private_folders(folder, durable: false)
+  lock = io.lock("{folder}/", 0s)
+  remove_pipes_in(folder)  // A crash leaves these, and they may hold parts of letters.
+  NamedPipes { path, folder, lock, writers: Map(), published: none }
+}
+
+// Removes the pipes. A reader that's still waiting gets an end of file, with no bytes before it.
+pub fn NamedPipes.shut_down(take self) {
+  tasks.uncanceled(forever, () => {
+    @withdraw()
+    _ = tasks.sleep(straggler_time)
+    remove_pipes_in(@folder)
+    _ = io.remove_folder_if_empty(@folder)
+  })
+}
+
+fn remove_pipes_in(folder: Path) {
+  for name in io.list_names(folder) {
+    entry: Path = "{folder}/{name}"
+    if io.stat_no_follow(entry)?.kind == :pipe { unlink(entry) }
+  }
+}
+
+// Unlike io's, these two never wait, so they still work after a signal, as the last reader
+// finishes.
+fn rename(from: Path, to: Path) {
+  if Fs.rename(:path(from), :path(to)) is :failed(reason) { fail io.error(to, reason) }
+}
+
+fn unlink(path: Path) {
+  name = path.name() else fail io.error(path, :invalid)
+  removal = match FileInfo.open_parent(path, :manage) {
+    :ok(parent) => FileControl.remove_in(parent, name.bytes)
+    :failed(reason) => fail io.error(path, reason)
+  }
+
+  if removal is :failed(reason) { fail io.error(path, reason) }
+}
+
+fn NamedPipes.name_of(self, pipe: PipeId) -> Path { "{@folder}/{pipe}" }
+fn NamedPipes.at_path(self) -> unix.Metadata? { file_details.metadata(@path, follow: false) }
+
+fn NamedPipes.is_ours(self, found: unix.Metadata?) -> Bool { is_same_file(found, @published) }
+
+fn is_same_file(a: unix.Metadata?, b: unix.Metadata?) -> Bool {
+  a is some(first) and b is some(second) and first.is_same_file(second)
+}
+
+// Doesn't wait. Opening the writing end fails with `closed` if nobody has the reading end.
+fn open_end(name: Path, direction: exec.Direction) -> net.Conn {
+  match Exec.open_stream(name, direction) {
+    :ok(end) => end
+    :failed(reason) => fail io.error(name, reason)
+  }
+}
+
+fn NamedPipes.hold(edit self, pipe: PipeId) {
+  _reader = open_end(@name_of(pipe), :reads)
+  @writers[pipe] = open_end(@name_of(pipe), :writes)
+}
+
+pub NamedPipes is Pipes {
+  fn create(edit self, pipe: PipeId) fails io.Error {
+    file_details.make_pipe(@name_of(pipe), owner_only)
+    @hold(pipe)
+  }
+
+  fn adopt(edit self, pipe: PipeId) -> Bool fails io.Error {
+    found = @at_path() else return false
+    if found.kind != :pipe { fail io.error(@path, :exists) }
+    if found.user != Process.user() { fail io.error(@path, :denied) }
+
+    file_details.make_hard_link(@path, @name_of(pipe))
+    file_details.chmod(@name_of(pipe), owner_only)
+    @hold(pipe)
+    @published = found
+    true
+  }
+
+  fn publish(edit self, pipe: PipeId) fails io.Error {
+    found = @at_path()
+    if found is not none and not @is_ours(found) { fail io.error(@path, :exists) }
+
+    wanted = file_details.metadata(@name_of(pipe), follow: false)
+    if is_same_file(found, wanted) { return }
+
+    link: Path = "{@folder}/next"
+    file_details.make_hard_link(@name_of(pipe), link)
+    rename(link, @path)
+    @published = wanted
+  }
+
+  fn withdraw(self) fails io.Error {
+    if @is_ours(@at_path()) { unlink(@path) }
+  }
+
+  fn has_reader(self, pipe: PipeId) -> Bool fails io.Error {
+    _ = open_end(@name_of(pipe), :writes) catch io.Error { reason: :closed, .. } { return false }
+    true
+  }
+
+  // Only a reading end can tell. It's closed again at once, or `has_reader` would find it.
+  fn is_empty(self, pipe: PipeId) -> Bool fails io.Error {
+    match Net.peek(open_end(@name_of(pipe), :reads)) {
+      :quiet => true
+      :has_input => false
+      :broken => fail io.error(@name_of(pipe), :other)
+    }
+  }
+
+  fn write(self, pipe: PipeId, bytes: [u8]) -> Size fails io.Error {
+    match Net.write_some(@writers[pipe], bytes) {
+      :sent(count) => count
+      :closed => 0
+      :secured => panic("a pipe has no TLS")
+    }
+  }
+
+  fn close(edit self, pipe: PipeId) fails io.Error {
+    _ = @writers.swap_remove(pipe)
+    unlink(@name_of(pipe))
+  }
+}
