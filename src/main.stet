@@ -1,6 +1,7 @@
 // next-letter COMMAND ...
 //
-// Exits with 1 if something failed, and with 2 for a mistake in the command line or an input.
+// Exits with 1 if something failed, with 2 for a mistake in the command line or an input, and with
+// 3 if it has served all that it can, but some letters are uncertain or set aside.
 import cli
 import error
 import io
@@ -12,6 +13,7 @@ import ./named_pipes { NamedPipes }
 import ./pipes { Pipes }
 import ./progress { Progress, ProgressFile }
 import ./recipients { Table }
+import ./report
 import ./server
 import ./template { Template }
 
@@ -23,8 +25,8 @@ data Options {
 }
 
 type Command =
-  // serve the letters that are in line
-  | serve(template: cli.File, table: cli.File, pipe: cli.File)
+  | serve(template: cli.File, table: cli.File, pipe: cli.File)  // serve the letters in line
+  | status(template: cli.File, table: cli.File)                 // list the letters that need you
 
 Options is cli.Cli {
   id as "--id COLUMN", progress as "--progress FILE", command as "COMMAND"
@@ -54,26 +56,34 @@ fn read_input(file: cli.File) -> Text {
   io.read_text(file.path()) catch e { fail Mistake { message: e.unquoted() } }
 }
 
-fn read_mailing(template_file: cli.File, table_file: cli.File, ids: Text?) -> Mailing {
-  table_text = read_input(table_file)
-  table = Table.parse(table_text, ids) catch e { fail Mistake { message: "{table_file}: {e}" } }
+fn read_table(file: cli.File, ids: Text?) -> Table {
+  source = read_input(file)
+  Table.parse(source, ids) catch e { fail Mistake { message: "{file}: {e}" } }
+}
 
-  template_text = read_input(template_file)
-  template = Template.parse(template_text, table.columns) catch e {
-    fail Mistake { message: "{template_file}: {e}" }
-  }
+fn read_template(file: cli.File, table: Table) -> Template {
+  source = read_input(file)
+  Template.parse(source, table.columns) catch e { fail Mistake { message: "{file}: {e}" } }
+}
 
-  Mailing { template, table }
+fn Options.read_mailing(self, template: cli.File, table: cli.File, saved: Progress) -> Mailing {
+  rows = read_table(table, id_column(@id, saved))
+  Mailing { template: read_template(template, rows), table: rows }
 }
 
 fn serve(options: Options, template: cli.File, table: cli.File, pipe: cli.File) -> u8 {
   file = ProgressFile.open(options.progress_path(table))
-  var progress = file.load()
-  mailing = read_mailing(template, table, id_column(options.id, progress))
-  progress.id_column = mailing.table.id_column
+  var saved = file.load()
+  mailing = options.read_mailing(template, table, saved)
+  saved.id_column = mailing.table.id_column
 
-  serve_at(pipe.path(), mailing, edit progress, file)
-  0
+  // From here on, `status` takes an offer in the file for one of this run's.
+  file.save(saved)
+  _ = report.print(mailing, saved)
+  serve_at(pipe.path(), mailing, edit saved, file)
+
+  needs_clerk = report.print(mailing, saved)
+  if needs_clerk { 3 } else { 0 }
 }
 
 // However it ends, no pipe is left for a reader to wait on.
@@ -92,9 +102,16 @@ fn serve_at(path: Path, mailing: Mailing, edit progress: Progress, file: Progres
   provider.shut_down()
 }
 
+fn status(options: Options, template: cli.File, table: cli.File) -> u8 {
+  saved = progress.look_at(options.progress_path(table))
+  _ = report.print(options.read_mailing(template, table, saved), saved)
+  0
+}
+
 fn run(options: Options) -> u8 {
   match options.command {
     :serve(template, table, pipe) => serve(options, template, table, pipe)
+    :status(template, table) => status(options, template, table)
   }
 }
 

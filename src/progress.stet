@@ -27,6 +27,12 @@ pub spec fn only_sets(was: Map<Text, Mark>, now: Map<Text, Mark>, id: Str, mark:
   now.get(id) == mark and every other: Text { other == id or now.get(other) == was.get(other) }
 }
 
+pub fn Progress.ids_marked(self, wanted: Mark) -> List<Text> {
+  claim every id: Text { result.has(id) == (@marks.get(id) == wanted) }
+
+  @marks.keys().filter(id => @marks[id] == wanted)
+}
+
 pub fn Progress.offer(edit self, id: Str) {
   require not @marks.has(id)
   claim only_sets(old @marks, @marks, id, :offered)
@@ -76,7 +82,7 @@ pub FileError is Shown {
 
 pub fn ProgressFile.open(path: Path) -> ProgressFile {
   // The wait outlasts a command that only looks.
-  lock = io.lock("{path}.lock", 1s) catch io.Error { reason: :busy, .. } { fail FileError.in_use }
+  lock = io.lock(lock_path(path), 1s) catch io.Error { reason: :busy, .. } { fail FileError.in_use }
   ProgressFile { path, lock }
 }
 
@@ -91,6 +97,20 @@ pub fn ProgressFile.save(self, progress: Progress) {
 
   io.save(@path, json.pretty(json.encode(progress)) + "\n")
 }
+
+// Reads the file even if a server is running, in which case an offer is still open and isn't
+// uncertain.
+pub fn look_at(path: Path) -> Progress {
+  _lock = io.lock(lock_path(path), 0s, shared: true) catch io.Error { reason: :busy, .. } {
+    return read_progress(path)
+  }
+
+  var progress = read_progress(path)
+  progress.recover()
+  progress
+}
+
+fn lock_path(path: Path) -> Path { "{path}.lock" }
 
 fn read_progress(path: Path) -> Progress {
   saved = io.read(path) catch io.Error { reason: :missing, .. } { return Progress.new() }

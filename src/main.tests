@@ -1,0 +1,70 @@
+// These run the real main on a simulated machine, which has no named pipes. The scripts in test/
+// cover the serving.
+import server/scenarios { CommandResult, run_command, write_file }
+
+const members = "account,name,due\n1,Ann,May\n2,Bo,May\n3,,\n4,Di,June\n,Ed,June\n"
+
+// What a server leaves if it crashes during Bo's letter.
+const crashed = `{"id_column":"account","marks":{"1":"handed_over","2":"offered"}}`
+
+fn after_a_crash(scene: fn()) {
+  files: List<(Str, [u8])> = [
+    ("t", `{{name}}, renew by {{due}}.`),
+    ("m", members),
+    ("m.progress", crashed),
+  ]
+  scenarios.run(main, autostart: false, files: files, scene)
+}
+
+fn mistake(message: Str) -> CommandResult {
+  CommandResult { exit_code: 2, stderr: "next-letter: {message}\n" }
+}
+
+test "status shows what's uncertain, and why a recipient is set aside" with scenarios {
+  after_a_crash(() => {
+    expected = """
+      uncertain: 2 (line 3) may or may not have reached its reader
+      set aside: 3 (line 4) has no value for name, due
+      set aside: "" (line 6) has no value for account
+      1 handed over, 1 in line, 1 uncertain, 2 set aside
+
+      """
+    expect run_command("status t m") == CommandResult { stdout: expected }
+    expect run_command("status t m --progress other").stdout.contains("0 handed over, 3 in line")
+  })
+}
+
+test "the place is kept when rows and columns are mended, moved and removed" with scenarios {
+  after_a_crash(() => {
+    write_file("m", "name,due,account\nDi,June,4\nCy,May,3\n,May,1\n")
+    expected = """
+      uncertain: 2 (no longer in the table) may or may not have reached its reader
+      1 handed over, 2 in line, 1 uncertain, 0 set aside
+
+      """
+    expect run_command("status t m") == CommandResult { stdout: expected }
+  })
+}
+
+test "a mistake in an input stops the server before it serves anything" with scenarios {
+  after_a_crash(() => {
+    expect run_command("serve x m p") == mistake("x: no such file or folder")
+    expect run_command("serve t m p --id name")
+      == mistake(`this mailing began with the ids in "account", so it has to keep them`)
+
+    write_file("t", "Hi\n\{\{nmae}}")
+    expect run_command("serve t m p") == mistake("t: line 2: the table has no column named nmae")
+
+    write_file("m", members + "4,Flo,May\n")
+    expect run_command("serve t m p")
+      == mistake("m: lines 5 and 7 have the same id, 4. Mend one, or choose a column with --id")
+  })
+}
+
+test "a damaged progress file isn't taken for a fresh start" with scenarios {
+  after_a_crash(() => {
+    write_file("m.progress", crashed[..40])
+    ended = run_command("serve t m p")
+    expect ended.exit_code == 1 and ended.stderr.contains("the progress file is damaged")
+  })
+}

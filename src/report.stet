@@ -1,0 +1,37 @@
+// Tells the clerk which letters need her, and how far the mailing has got.
+import ./mailing { Mailing }
+import ./progress { Progress }
+
+// Returns whether any letter is uncertain or set aside.
+pub fn print(mailing: Mailing, progress: Progress) -> Bool {
+  // These come from the marks, so that one whose row has since been removed is still shown.
+  uncertain = progress.ids_marked(:uncertain)
+  for id in uncertain {
+    Console.line("uncertain: {id} ({locate(mailing, id)}) may or may not have reached its reader")
+  }
+
+  for id in progress.ids_marked(:offered) {
+    Console.line("being read: {id} ({locate(mailing, id)})")
+  }
+
+  var set_aside = 0
+  for recipient in mailing.table.recipients {
+    if mailing.standing(recipient, progress) is :set_aside(problem) {
+      Console.line("set aside: {recipient.id} (line {recipient.line}) has {problem}")
+      set_aside += 1
+    }
+  }
+
+  handed_over = progress.ids_marked(:handed_over).size
+  in_line = mailing.count_in_line(progress)
+  Console.line(
+    "{handed_over} handed over, {in_line} in line, {uncertain.size} uncertain, {set_aside} set aside"
+  )
+
+  uncertain.size > 0 or set_aside > 0
+}
+
+fn locate(mailing: Mailing, id: Str) -> LogLine {
+  recipient = mailing.table.find(id) else return "no longer in the table"
+  "line {recipient.line}"
+}
