@@ -11,7 +11,7 @@ import ./handover
 import ./mailing { Mailing }
 import ./named_pipes { NamedPipes }
 import ./pipes { Pipes }
-import ./progress { Progress, ProgressFile }
+import ./progress { Decision, Progress, ProgressFile }
 import ./recipients { Table }
 import ./report
 import ./server
@@ -26,7 +26,10 @@ data Options {
 
 type Command =
   | serve(template: cli.File, table: cli.File, pipe: cli.File)  // serve the letters in line
-  | status(template: cli.File, table: cli.File)                 // list the letters that need you
+  | status(template: cli.File, table: cli.File)  // list the letters that need you
+  | show(template: cli.File, table: cli.File, id: Text)  // print a letter, without counting it
+  | confirm(table: cli.File, id: Text)  // count an uncertain letter as handed over
+  | resend(table: cli.File, id: Text)  // put an uncertain letter back in line
 
 Options is cli.Cli {
   id as "--id COLUMN", progress as "--progress FILE", command as "COMMAND"
@@ -108,10 +111,35 @@ fn status(options: Options, template: cli.File, table: cli.File) -> u8 {
   0
 }
 
+fn show(options: Options, template: cli.File, table: cli.File, id: Str) -> u8 {
+  mailing = options.read_mailing(template, table, progress.look_at(options.progress_path(table)))
+  recipient = mailing.table.find(id) else fail Mistake { message: "{table} has no id \"{id}\"" }
+  if mailing.table.problem_with(recipient, mailing.template) is some(problem) {
+    fail Mistake { message: "{table}: line {recipient.line} has {problem}" }
+  }
+
+  io.write_stdout(mailing.template.fill(recipient.cells))
+  0
+}
+
+fn decide(options: Options, table: cli.File, id: Str, decision: Decision) -> u8 {
+  file = ProgressFile.open(options.progress_path(table))
+  var saved = file.load()
+  if not saved.decide(id, decision) {
+    fail Mistake { message: "no letter with the id \"{id}\" is uncertain" }
+  }
+
+  file.save(saved)
+  0
+}
+
 fn run(options: Options) -> u8 {
   match options.command {
     :serve(template, table, pipe) => serve(options, template, table, pipe)
     :status(template, table) => status(options, template, table)
+    :show(template, table, id) => show(options, template, table, id)
+    :confirm(table, id) => decide(options, table, id, :confirm)
+    :resend(table, id) => decide(options, table, id, :resend)
   }
 }
 

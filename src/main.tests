@@ -1,6 +1,8 @@
 // These run the real main on a simulated machine, which has no named pipes. The scripts in test/
 // cover the serving.
-import server/scenarios { CommandResult, run_command, write_file }
+import server/scenarios {
+  CommandResult, check_all_or_nothing, check_concurrent, run_command, write_file,
+}
 
 const members = "account,name,due\n1,Ann,May\n2,Bo,May\n3,,\n4,Di,June\n,Ed,June\n"
 
@@ -24,6 +26,7 @@ test "status shows what's uncertain, and why a recipient is set aside" with scen
   after_a_crash(() => {
     expected = """
       uncertain: 2 (line 3) may or may not have reached its reader
+        See it with `show`, and then `confirm` it if it was printed, or `resend` it.
       set aside: 3 (line 4) has no value for name, due
       set aside: "" (line 6) has no value for account
       1 handed over, 1 in line, 1 uncertain, 2 set aside
@@ -39,6 +42,7 @@ test "the place is kept when rows and columns are mended, moved and removed" wit
     write_file("m", "name,due,account\nDi,June,4\nCy,May,3\n,May,1\n")
     expected = """
       uncertain: 2 (no longer in the table) may or may not have reached its reader
+        See it with `show`, and then `confirm` it if it was printed, or `resend` it.
       1 handed over, 2 in line, 1 uncertain, 0 set aside
 
       """
@@ -67,4 +71,36 @@ test "a damaged progress file isn't taken for a fresh start" with scenarios {
     ended = run_command("serve t m p")
     expect ended.exit_code == 1 and ended.stderr.contains("the progress file is damaged")
   })
+}
+
+test "the clerk can see a letter, but not one with a value missing" with scenarios {
+  after_a_crash(() => {
+    expect run_command("show t m 2") == CommandResult { stdout: "Bo, renew by May." }
+    expect run_command("show t m 3") == mistake("m: line 4 has no value for name, due")
+    expect run_command("show t m 9") == mistake(`m has no id "9"`)
+  })
+}
+
+test "the clerk settles an uncertain letter, and no other" with scenarios {
+  (command, counts) = each(
+    ("confirm", "2 handed over, 1 in line, 0 uncertain"),
+    ("resend", "1 handed over, 2 in line, 0 uncertain"),
+  )
+  after_a_crash(() => {
+    expect run_command("{command} m 2") == CommandResult {}
+    for id in ["1", "2", "4"] {
+      expect run_command("{command} m {id}")
+        == mistake("no letter with the id \"{id}\" is uncertain")
+    }
+
+    expect run_command("status t m").stdout.contains(counts)
+  })
+}
+
+test "whatever fails, a decision is saved whole or not at all" with scenarios {
+  after_a_crash(() => check_all_or_nothing("resend m 2", reads: ["status t m"]))
+}
+
+test "of two decisions at once, only one is taken" with scenarios {
+  after_a_crash(() => check_concurrent("confirm m 2", "resend m 2", busy: ["is using"]))
 }

@@ -66,6 +66,26 @@ pub fn Progress.recover(edit self) {
   }
 }
 
+// The clerk's word on an uncertain letter.
+pub table Decision | mark: Mark? {
+  confirm          | :handed_over
+  resend           | none
+}
+
+// Returns false, and changes nothing, unless the letter is uncertain.
+pub fn Progress.decide(edit self, id: Str, decision: Decision) -> Bool {
+  claim result == ((old @marks).get(id) == :uncertain)
+  claim if result {
+    only_sets(old @marks, @marks, id, decision.mark)
+  } else {
+    identical(self, old self)
+  }
+
+  if @marks.get(id) != :uncertain { return false }
+  if decision.mark is some(mark) { @marks[id] = mark } else { @marks.swap_remove(id) }
+  true
+}
+
 // The right to change a progress file, which one process has at a time.
 pub type ProgressFile { path: Path, lock: io.Lock }
 

@@ -10,6 +10,10 @@ pub fn print(mailing: Mailing, progress: Progress) -> Bool {
     Console.line("uncertain: {id} ({locate(mailing, id)}) may or may not have reached its reader")
   }
 
+  if not uncertain.is_empty() {
+    Console.line("  See it with `show`, and then `confirm` it if it was printed, or `resend` it.")
+  }
+
   for id in progress.ids_marked(:offered) {
     Console.line("being read: {id} ({locate(mailing, id)})")
   }
