@@ -1,0 +1,269 @@
+#!/usr/bin/env python3
+"""Tries the built program, $PROGRAM, with real pipes, awkward readers, signals and kills."""
+import json
+import os
+import random
+import select
+import signal
+import stat
+import subprocess
+import tempfile
+import threading
+import time
+
+PROGRAM = os.environ["PROGRAM"]
+PIPE = "letters"
+servers = []
+
+
+def write_mailing(count, repeats=1):
+    """Returns the letters. Every line names its recipient, so a scrap can be recognized."""
+    with open("template", "w") as file:
+        file.write("To {{id}}:\n" + "renew, {{id}}\n" * repeats)
+    with open("table", "w") as file:
+        file.write("id\n" + "".join(f"m{n}\n" for n in range(count)))
+    return [(f"To m{n}:\n" + f"renew, m{n}\n" * repeats).encode() for n in range(count)]
+
+
+def run(*arguments):
+    return subprocess.run([PROGRAM, *arguments], capture_output=True, text=True, timeout=60)
+
+
+def wait_until(condition):
+    deadline = time.monotonic() + 30
+    while not condition():
+        assert time.monotonic() < deadline, "waited too long"
+        time.sleep(0.002)
+
+
+def start():
+    with open("log", "a") as log:
+        server = subprocess.Popen([PROGRAM, "serve", "template", "table", PIPE], stdout=log, stderr=log)
+    servers.append(server)
+    wait_until(lambda: os.path.exists(PIPE) or server.poll() is not None)
+    return server
+
+
+def marks():
+    with open("table.progress") as file:
+        return json.load(file)["marks"]
+
+
+def connect():
+    return open(PIPE, "rb", buffering=0)
+
+
+def take(reader, count):
+    """Reads that many bytes and no more, unless the file ends first."""
+    received = b""
+    while len(received) < count and (piece := reader.read(count - len(received))):
+        received += piece
+    return received
+
+
+def read_letter():
+    with connect() as reader:
+        return reader.read()
+
+
+def expect_end(server, exit_code=0):
+    assert server.wait(30) == exit_code, server.returncode
+    assert not os.path.lexists(PIPE) and not os.path.exists(PIPE + ".pipes")
+
+
+def test_a_long_mailing_read_as_fast_as_possible():
+    letters = write_mailing(1000, repeats=100)
+    server = start()
+    assert stat.S_IMODE(os.stat(PIPE).st_mode) == 0o600
+    for letter in letters:
+        assert read_letter() == letter
+    assert not os.path.exists(PIPE)
+    expect_end(server)
+
+
+def test_readers_that_quit_anywhere_and_reopen_at_once():
+    rng = random.Random(1)
+    for repeats in [1, 400, 30_000]:  # The last makes a letter several times the size of a pipe.
+        os.chdir(tempfile.mkdtemp(dir="."))
+        letters = write_mailing(40, repeats)
+        server = start()
+        for letter in letters:
+            for count in rng.choices([0, 0, 1, len(letter) - 1, rng.randrange(len(letter))], k=4):
+                with connect() as reader:
+                    assert take(reader, count) == letter[:count]
+            # A reader that knows the size needn't wait for the end of the file.
+            with connect() as reader:
+                assert take(reader, len(letter) + rng.randrange(2)) == letter
+        expect_end(server)
+
+
+def test_a_storm_of_opens_strands_nobody_and_loses_nothing():
+    letters = write_mailing(30)
+    server = start()
+    for letter in letters:
+        until = time.monotonic() + 0.05
+        while time.monotonic() < until:
+            connect().close()
+        assert read_letter() == letter
+    expect_end(server)
+
+
+def test_a_stalled_reader_keeps_its_turn_while_others_wait():
+    letters = write_mailing(4)
+    server = start()
+    stalled = connect()
+    assert take(stalled, 3) == letters[0][:3]
+
+    waiting = []
+    for _ in range(3):
+        waiting.append(connect())
+        wait_until(lambda: os.stat(PIPE).st_ino != os.fstat(waiting[-1].fileno()).st_ino)
+    assert select.select(waiting, [], [], 0.3)[0] == []
+    assert "being read: m0" in run("status", "template", "table").stdout
+    assert run("resend", "table", "m0").returncode == 1
+
+    stalled.close()
+    # These stay open after their letters, which holds nobody up.
+    assert [reader.read() for reader in waiting] == letters[:3]
+    assert read_letter() == letters[3]
+    assert [reader.read() for reader in waiting] == [b""] * 3
+    expect_end(server)
+
+
+def test_a_reader_that_does_not_block():
+    letters = write_mailing(1)
+    server = start()
+    reader = os.open(PIPE, os.O_RDONLY | os.O_NONBLOCK)
+    received = b""
+    while select.select([reader], [], [])[0] and (piece := os.read(reader, 5)):
+        received += piece
+    assert received == letters[0]
+    expect_end(server)
+
+
+def test_a_crash_leaves_one_letter_for_the_clerk():
+    letters = write_mailing(3)
+    server = start()
+    assert read_letter() == letters[0]
+    old_reader = connect()
+    assert take(old_reader, 3) == letters[1][:3]
+    server.kill()
+    server.wait()
+    assert "uncertain: m1 (line 3)" in run("status", "template", "table").stdout
+
+    # This reader is already blocked in its open when the server comes back.
+    early = subprocess.Popen(["cat", PIPE], stdout=subprocess.PIPE)
+    servers.append(early)
+    time.sleep(0.2)
+    server = start()
+    assert early.communicate(timeout=30)[0] == letters[2]
+    assert old_reader.read() == letters[1][3:]
+    expect_end(server, 3)
+    assert "uncertain: m1 (line 3)" in open("log").read()
+
+    assert run("resend", "table", "m1").returncode == 0
+    server = start()
+    assert read_letter() == letters[1]
+    expect_end(server)
+
+
+def test_kills_at_random_lose_no_letter_and_repeat_none():
+    letters = write_mailing(300)
+    rng = random.Random(2)
+    readings = []
+
+    def read_all():
+        try:
+            while True:
+                readings.append(read_letter())
+        except FileNotFoundError:
+            pass
+
+    server = start()
+    reader = threading.Thread(target=read_all, daemon=True)
+    reader.start()
+    for _ in range(30):
+        time.sleep(rng.uniform(0, 0.04))
+        server.kill()
+        server.wait()
+        server = start()
+    assert server.wait(100) in (0, 3)
+    reader.join(30)
+
+    assert set(readings) <= set(letters) | {b""}
+    saved = marks()
+    for n, letter in enumerate(letters):
+        allowed = {"handed_over": [1], "uncertain": [0, 1]}[saved[f"m{n}"]]
+        assert readings.count(letter) in allowed
+    assert list(saved.values()).count("uncertain") <= 30
+
+
+def test_a_signal_lets_the_reader_finish():
+    letters = write_mailing(2, repeats=30_000)
+    server = start()
+    reader = connect()
+    first = take(reader, 3)
+    server.terminate()
+    time.sleep(0.1)
+    waiting = connect()
+    assert first + reader.read() == letters[0]
+    assert waiting.read() == b""
+    expect_end(server, -signal.SIGTERM)
+    assert marks() == {"m0": "handed_over"}
+
+
+def test_a_signal_during_a_stall_leaves_the_letter_uncertain():
+    letters = write_mailing(2)
+    server = start()
+    reader = connect()
+    first = take(reader, 3)
+    server.terminate()
+    expect_end(server, -signal.SIGTERM)
+    assert marks() == {"m0": "uncertain"}
+    assert first + reader.read() == letters[0]
+
+
+def test_a_second_server_is_refused():
+    letters = write_mailing(1)
+    server = start()
+    same_progress = run("serve", "template", "table", "other")
+    assert same_progress.returncode == 1 and "a server is using" in same_progress.stderr
+    same_pipe = run("serve", "template", "table", PIPE, "--progress", "other")
+    assert same_pipe.returncode == 1 and "another server is using" in same_pipe.stderr
+    assert read_letter() == letters[0]
+    expect_end(server)
+
+
+def test_a_removed_pipe_comes_back_and_a_file_is_never_replaced():
+    letters = write_mailing(2)
+    server = start()
+    os.remove(PIPE)
+    wait_until(lambda: os.path.exists(PIPE))
+    assert read_letter() == letters[0]
+
+    with open("notes", "w") as file:
+        file.write("mine")
+    os.rename("notes", PIPE)
+    assert server.wait(30) == 1
+    assert run("serve", "template", "table", PIPE).returncode == 1
+    assert open(PIPE).read() == "mine" and marks() == {"m0": "handed_over"}
+
+
+def give_up(*_):
+    raise TimeoutError("a reader is stuck")
+
+
+signal.signal(signal.SIGALRM, give_up)
+top = os.getcwd()
+for name, test in list(globals().items()):
+    if name.startswith("test_"):
+        os.chdir(tempfile.mkdtemp(dir=top))
+        began = time.monotonic()
+        signal.alarm(180)
+        try:
+            test()
+        finally:
+            for process in servers:
+                process.kill()
+                process.wait()
+        print(f"{name}: {time.monotonic() - began:.1f} s", flush=True)
