@@ -62,10 +62,29 @@ fn save(file: ProgressFile, progress: Progress) {
 
 // Feeds the letter to the pipe until the reader has drained it or gone.
 fn transfer(letter: Letter, pipe: PipeId, edit lobby: Lobby) -> Outcome {
+  // The pipe gets this letter from the top, with nothing skipped or repeated.
+  claim before Pipes.write(to, bytes) {
+    to == pipe and bytes == letter.text.bytes[Pipes.write.calls.sum(call => call.result else 0)..]
+  }
+
+  // It's drained only if the pipe was found empty after the last byte had gone in.
+  claim before Pipes.is_empty(asked) {
+    asked == pipe and Pipes.write.calls.sum(call => call.result else 0) == letter.text.size
+  }
+
+  claim if succeeds { (result == :drained) == (Pipes.is_empty returned true) }
+
+  // It's abandoned only if its reader has gone.
+  claim if succeeds and result == :abandoned {
+    last Pipes.has_reader(asked) returned false and asked == pipe
+  }
+
   text = letter.text.bytes
   var sent = 0, last_progress = Clock.monotonic(), stop_at: MonotonicTime? = none
   var has_warned = false
   loop {
+    invariant sent == Pipes.write.calls.sum(call => call.result else 0) and 0 <= sent <= text.size
+
     if sent < text.size {
       count = Pipes.write(pipe, text[sent..])
       sent += count

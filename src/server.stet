@@ -5,12 +5,54 @@ import ./lobby { Lobby }
 import ./mailing { Mailing }
 import ./pipes { PipeId, Pipes }
 import ./progress { Outcome, Progress, ProgressFile, keeps_handed_over }
+import ./recipients { Recipient }
+
+spec fn none_in_line(mailing: Mailing, recipients: [Recipient], progress: Progress) -> Bool {
+  every recipient in recipients {
+    progress.marks.has(recipient.id)
+      or mailing.table.problem_with(recipient, mailing.template) is not none
+  }
+}
 
 // Returns when no letter is left in line, or when it's canceled.
 pub fn serve(mailing: Mailing, edit progress: Progress, file: ProgressFile) {
+  claim keeps_handed_over(old progress.marks, progress.marks)
+
+  // No letter is offered that was handed over or left uncertain, in an earlier run or in this one.
+  claim before handover.offer(letter, _, _, current, _) {
+    not (old progress.marks).has(letter.id) and not current.marks.has(letter.id)
+  }
+
+  // Each letter is filled from its own recipient's row, which has every value that it needs.
+  claim before handover.offer(letter, _, _, _, _) {
+    any recipient in mailing.table.recipients {
+      recipient.id == letter.id
+        and mailing.template.missing_columns(recipient.cells).is_empty()
+        and letter.text == mailing.template.fill(recipient.cells)
+    }
+  }
+
+  // Nobody is passed over, whether for an abandoned letter or for another row's fault.
+  claim if succeeds {
+    last wait_for_turn returned none or none_in_line(mailing, mailing.table.recipients, progress)
+  }
+
+  // Each offer has a newly given pipe.
+  claim before handover.offer(_, pipe, _, _, _) {
+    last wait_for_turn returned given
+      and given == pipe
+      and wait_for_turn.calls.size == handover.offer.calls.size + 1
+  }
+
   var lobby = Lobby.open(), left = mailing.count_in_line(progress)
-  for recipient in mailing.table.recipients {
+  for at, recipient in mailing.table.recipients {
+    invariant wait_for_turn.calls.size == handover.offer.calls.size
+    invariant none_in_line(mailing, mailing.table.recipients[..at], progress)
+
     while mailing.standing(recipient, progress) is :in_line {
+      invariant wait_for_turn.calls.size == handover.offer.calls.size
+      invariant none_in_line(mailing, mailing.table.recipients[..at], progress)
+
       letter = Letter { id: recipient.id, text: mailing.template.fill(recipient.cells) }
       pipe = wait_for_turn(edit lobby) else return
       outcome = handover.offer(letter, pipe, edit lobby, edit progress, file)
@@ -25,6 +67,10 @@ pub fn serve(mailing: Mailing, edit progress: Progress, file: ProgressFile) {
 }
 
 fn wait_for_turn(edit lobby: Lobby) -> PipeId? {
+  claim if succeeds and result is some(pipe) {
+    not (old lobby).has_given_out(pipe) and lobby.has_given_out(pipe)
+  }
+
   since = Clock.monotonic()
   while not tasks.is_canceled() {
     if lobby.next_turn() is some(pipe) { return pipe }
