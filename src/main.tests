@@ -1,7 +1,7 @@
 // These run the real main on a simulated machine, which has no named pipes. The scripts in test/
 // cover the serving.
 import server/scenarios {
-  CommandResult, check_all_or_nothing, check_concurrent, run_command, write_file,
+  CommandResult, check_all_or_nothing, check_concurrent, read_file, run_command, write_file,
 }
 
 const members = "account,name,due\n1,Ann,May\n2,Bo,May\n3,,\n4,Di,June\n,Ed,June\n"
@@ -62,6 +62,13 @@ test "a mistake in an input stops the server before it serves anything" with sce
     write_file("m", members + "4,Flo,May\n")
     expect run_command("serve t m p")
       == mistake("m: lines 5 and 7 have the same id, 4. Mend one, or choose a column with --id")
+  })
+}
+
+test "looking at a mailing that hasn't begun leaves nothing behind" with scenarios {
+  after_a_crash(() => {
+    expect run_command("status t typo") == mistake("typo: no such file or folder")
+    expect read_file("typo.progress.lock") is none
   })
 }
 

@@ -121,6 +121,9 @@ pub fn ProgressFile.save(self, progress: Progress) {
 // Reads the file even if a server is running, in which case an offer is still open and isn't
 // uncertain.
 pub fn look_at(path: Path) -> Progress {
+  // Don't leave a lock file beside a mistyped name.
+  if not io.exists(path) { return Progress.new() }
+
   _lock = io.lock(lock_path(path), 0s, shared: true) catch io.Error { reason: :busy, .. } {
     return read_progress(path)
   }
