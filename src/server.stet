@@ -51,10 +51,6 @@ pub fn serve(mailing: Mailing, edit progress: Progress, file: ProgressFile) {
     invariant none_in_line(mailing, mailing.table.recipients[..at], progress)
 
     while mailing.standing(recipient, progress) is :in_line {
-      invariant wait_for_turn.calls.size == handover.offer.calls.size
-      invariant every id, _ in old progress.marks { progress.marks.has(id) }
-      invariant none_in_line(mailing, mailing.table.recipients[..at], progress)
-
       letter = Letter { id: recipient.id, text: mailing.template.fill(recipient.cells) }
       pipe = wait_for_turn(edit lobby) else return
       outcome = handover.offer(letter, pipe, edit lobby, edit progress, file)
