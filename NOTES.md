@@ -12,3 +12,16 @@
 4. A letter that was handed over is never offered again, in this run or a later one.
 5. A letter that a crash left uncertain is shown to the clerk, and is neither sent again nor counted until she decides.
 6. No letter goes out with a value missing. Its recipient is set aside with a reason, and the rest carry on.
+
+## Other rules
+- Letters go out in the table's order. Readers that have to wait are served in the order that they came.
+- Cells, column names and placeholders are trimmed, and a cell of only spaces is missing. Names are case-sensitive. A row of empty cells is skipped.
+- A row with no id, or with more cells than the header, is set aside. A short row's absent cells are blank.
+- The server won't start if two rows share an id, two columns share a name, the CSV is malformed, the template is empty or names a column that isn't there, or the progress file is damaged.
+- The template and the table are read once, at the start. Editing them later doesn't resend a letter that was handed over, and an uncertain one is still listed if its row is removed.
+- Once a letter has been recorded, the mailing keeps its id column, wherever that column moves.
+- After SIGINT, SIGTERM or SIGHUP, the current reader has 3 seconds to finish. If it doesn't, its letter is uncertain.
+- If the server dies or stops during a letter that's larger than a pipe holds (usually 64 KB), its reader may get just the beginning, and then an end of file. That letter is uncertain.
+- Only the server's user can read the pipe. Its private names are in the folder PIPE.pipes, so the server has to be able to write beside the path.
+- A pipe of that user's that's already at the path is taken over, along with any reader that's waiting on it. A pipe that's removed is put back. Anything else at the path is left alone, and stops the server.
+- One server at a time can use a path or a progress file.

@@ -110,7 +110,7 @@ fn transfer(letter: Letter, pipe: PipeId, edit lobby: Lobby) -> Outcome {
   }
 }
 
-// The system gives no notice when a pipe is opened or emptied, so the server looks: often just
+// A writer isn't woken when its pipe gets a reader or runs empty, so the server looks: often just
 // after something has happened, and less often as things stay quiet.
 pub fn pause(quiet_for: Duration) {
   _ = tasks.uncanceled(forever, () => tasks.sleep(min(max(quiet_for / 10, 1ms), 20ms)))
