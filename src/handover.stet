@@ -27,6 +27,19 @@ pub fn offer(
     last save(_, saved) returned _ and saved.marks.get(letter.id) == :offered
   }
 
+  // Only this letter is written, and only to this pipe.
+  claim before transfer(sent, to, _) { sent == letter and to == pipe and not transfer called }
+  claim never uses Pipes except [transfer]
+
+  // Whatever the table of outcomes says, a letter that wasn't drained is never saved as handed
+  // over, and one that was abandoned is back in line.
+  claim before save(_, saved) {
+    if saved.marks.get(letter.id) == :handed_over { last transfer returned :drained }
+  }
+
+  claim if succeeds and result == :drained { progress.marks.get(letter.id) == :handed_over }
+  claim if succeeds and result == :abandoned { not progress.marks.has(letter.id) }
+
   // What's saved is what happened.
   claim before save(_, saved) {
     only_sets(old progress.marks, saved.marks, letter.id, :offered)
