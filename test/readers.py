@@ -13,15 +13,19 @@ import time
 
 PROGRAM = os.environ["PROGRAM"]
 PIPE = "letters"
+STOP_SIGNALS = [signal.SIGINT, signal.SIGTERM, signal.SIGHUP]
 servers = []
+
+
+def write(path, text):
+    with open(path, "w") as file:
+        file.write(text)
 
 
 def write_mailing(count, repeats=1):
     """Returns the letters. Every line names its recipient, so a scrap can be recognized."""
-    with open("template", "w") as file:
-        file.write("To {{id}}:\n" + "renew, {{id}}\n" * repeats)
-    with open("table", "w") as file:
-        file.write("id\n" + "".join(f"m{n}\n" for n in range(count)))
+    write("template", "To {{id}}:\n" + "renew, {{id}}\n" * repeats)
+    write("table", "id\n" + "".join(f"m{n}\n" for n in range(count)))
     return [(f"To m{n}:\n" + f"renew, m{n}\n" * repeats).encode() for n in range(count)]
 
 
@@ -36,12 +40,19 @@ def wait_until(condition):
         time.sleep(0.002)
 
 
-def start():
-    with open("log", "a") as log:
-        server = subprocess.Popen([PROGRAM, "serve", "template", "table", PIPE], stdout=log, stderr=log)
+def start(*options, launcher=()):
+    command = [*launcher, PROGRAM, "serve", "template", "table", PIPE, *options]
+    with open("report", "w") as out, open("log", "a") as log:
+        server = subprocess.Popen(command, stdout=out, stderr=log)
     servers.append(server)
     wait_until(lambda: os.path.exists(PIPE) or server.poll() is not None)
     return server
+
+
+def report():
+    """What the latest server has printed so far."""
+    with open("report") as file:
+        return file.read()
 
 
 def marks():
@@ -159,7 +170,7 @@ def test_a_crash_leaves_one_letter_for_the_clerk():
     assert early.communicate(timeout=30)[0] == letters[2]
     assert old_reader.read() == letters[1][3:]
     expect_end(server, 3)
-    assert "uncertain: m1 (line 3)" in open("log").read()
+    assert "uncertain: m1 (line 3)" in report()
 
     assert run("resend", "table", "m1").returncode == 0
     server = start()
@@ -198,18 +209,80 @@ def test_kills_at_random_lose_no_letter_and_repeat_none():
     assert list(saved.values()).count("uncertain") <= 30
 
 
-def test_a_signal_lets_the_reader_finish():
-    letters = write_mailing(2, repeats=30_000)
+def test_moving_the_columns_between_runs_repeats_no_letter():
+    for options, header, rows in [([], "id,name", "1,Ann\n"), (["--id", "id"], "name,id", "Ann,1\n")]:
+        os.chdir(tempfile.mkdtemp(dir="."))
+        write("template", "Dear {{name}}")
+        write("table", f"{header}\n{rows}")
+        server = start(*options)
+        assert read_letter() == b"Dear Ann"
+        expect_end(server)
+
+        write("table", "town,name,id\nYork,Ann,1\nBath,Bo,2\n")
+        server = start()
+        assert read_letter() == b"Dear Bo"
+        expect_end(server)
+
+
+def test_the_clerk_is_told_before_the_first_letter_and_after_the_last():
+    write("template", "Dear {{name}}")
+    write("table", "id,name\n1,Ann\n2,\n3,Cy\n")
+    write("table.progress", '{"id_column":"id","marks":{"1":"offered"}}')
+    listing = (
+        "uncertain: 1 (line 2) may or may not have reached its reader\n"
+        "  See it with `show`, and then `confirm` it if it was printed, or `resend` it.\n"
+        "set aside: 2 (line 3) has no value for name\n"
+    )
+    opening = listing + "0 handed over, 1 in line, 1 uncertain, 1 set aside\n"
     server = start()
-    reader = connect()
-    first = take(reader, 3)
-    server.terminate()
-    time.sleep(0.1)
-    waiting = connect()
-    assert first + reader.read() == letters[0]
-    assert waiting.read() == b""
-    expect_end(server, -signal.SIGTERM)
-    assert marks() == {"m0": "handed_over"}
+    wait_until(lambda: report() == opening)
+    assert run("status", "template", "table").stdout == opening
+
+    assert read_letter() == b"Dear Cy"
+    expect_end(server, 3)
+    assert report() == opening + listing + "1 handed over, 0 in line, 1 uncertain, 1 set aside\n"
+
+
+def test_a_run_ends_with_3_until_the_row_that_was_set_aside_is_mended():
+    write("template", "Dear {{name}}")
+    write("table", "id,name\n1,\n2,Bo\n")
+    server = start()
+    assert read_letter() == b"Dear Bo"
+    assert not os.path.exists(PIPE)
+    expect_end(server, 3)
+    expect_end(start(), 3)
+
+    write("table", "id,name\n2,Bo\n1,Ann\n")
+    server = start()
+    assert read_letter() == b"Dear Ann"
+    expect_end(server, 0)
+    expect_end(start(), 0)
+
+
+def test_a_signal_lets_the_reader_finish():
+    for stop in STOP_SIGNALS:
+        os.chdir(tempfile.mkdtemp(dir="."))
+        letters = write_mailing(2, repeats=30_000)
+        server = start()
+        reader = connect()
+        first = take(reader, 3)
+        server.send_signal(stop)
+        time.sleep(0.1)
+        assert server.poll() is None, f"{stop.name} wasn't caught"
+        waiting = connect()
+        assert first + reader.read() == letters[0]
+        assert not os.path.exists(PIPE)
+        assert waiting.read() == b""
+        expect_end(server, -stop)
+        assert marks() == {"m0": "handed_over"}
+
+
+def test_under_nohup_a_hangup_does_not_stop_the_mailing():
+    letters = write_mailing(2)
+    server = start(launcher=["nohup"])
+    server.send_signal(signal.SIGHUP)
+    assert [read_letter(), read_letter()] == letters
+    expect_end(server)
 
 
 def test_a_signal_during_a_stall_leaves_the_letter_uncertain():
@@ -220,6 +293,7 @@ def test_a_signal_during_a_stall_leaves_the_letter_uncertain():
     server.terminate()
     expect_end(server, -signal.SIGTERM)
     assert marks() == {"m0": "uncertain"}
+    assert "uncertain: m0 (line 2)" in report()
     assert first + reader.read() == letters[0]
 
 
@@ -241,8 +315,7 @@ def test_a_removed_pipe_comes_back_and_a_file_is_never_replaced():
     wait_until(lambda: os.path.exists(PIPE))
     assert read_letter() == letters[0]
 
-    with open("notes", "w") as file:
-        file.write("mine")
+    write("notes", "mine")
     os.rename("notes", PIPE)
     assert server.wait(30) == 1
     assert run("serve", "template", "table", PIPE).returncode == 1
@@ -252,6 +325,11 @@ def test_a_removed_pipe_comes_back_and_a_file_is_never_replaced():
 def give_up(*_):
     raise TimeoutError("a reader is stuck")
 
+
+# If this script was started with a signal ignored, as in the background, a server would ignore it too.
+for stop in STOP_SIGNALS:
+    if signal.getsignal(stop) == signal.SIG_IGN:
+        signal.signal(stop, lambda *_: None)
 
 signal.signal(signal.SIGALRM, give_up)
 top = os.getcwd()
