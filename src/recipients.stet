@@ -19,6 +19,7 @@ pub type TableError =
   | no_header
   | repeated_column(Text)
   | no_id_column(Text)
+  | ambiguous_id_column
   | repeated_id(id: Text, first_line: Size, second_line: Size)
 
 pub TableError is Shown {
@@ -28,6 +29,8 @@ pub TableError is Shown {
       :no_header => "the table has no header row"
       :repeated_column(name) => "two columns are named {name}"
       :no_id_column(name) => "there's no column named {name} to take the ids from"
+      :ambiguous_id_column =>
+        "the column of ids has no name, so every other column needs one to be told from it"
       :repeated_id(id, first, second) =>
         "lines {first} and {second} have the same id, {id}. Mend one, or choose a column with --id"
     }
@@ -45,6 +48,9 @@ pub fn Table.parse(source: Str, id_column: Str? = none) -> Table {
 
   id_name = id_column else columns[0]
   id_at = columns.find_where(name => name == id_name) else fail TableError.no_id_column(id_name)
+
+  // A later run finds the ids by this name, and only a blank one can be repeated.
+  if columns[id_at + 1..].has(id_name) { fail TableError.ambiguous_id_column }
 
   var recipients = List<Recipient>(), line_of = Map<Text, Size>()
   while next_row(edit reader) is some(cells) {

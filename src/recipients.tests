@@ -20,6 +20,13 @@ test "another column can hold the ids" {
   expect Table.parse(source, "number") fails TableError.no_id_column("number")
 }
 
+test "ids can be in a column with no name, unless another could be taken for it" {
+  expect Table.parse(",name\n1,Ann\n").id_column == ""
+  expect Table.parse("name,\nAnn,1\n", "").find("1")?.line == 2
+  expect Table.parse(",name,\n1,Ann,x\n") fails TableError.ambiguous_id_column
+  expect Table.parse("name,,\nAnn,x,1\n", "") fails TableError.ambiguous_id_column
+}
+
 test "a table that can't be trusted is refused whole" {
   expect Table.parse("\n") fails TableError.no_header
   expect Table.parse("id,name,name\n") fails TableError.repeated_column("name")
