@@ -1,4 +1,5 @@
 // What has become of each letter, and the file that keeps it between runs.
+import file_details
 import io
 import json { Json }
 
@@ -133,7 +134,8 @@ pub fn look_at(path: Path) -> Progress {
   progress
 }
 
-fn lock_path(path: Path) -> Path { "{path}.lock" }
+// A save follows a link, so the lock is beside the file that the link leads to.
+fn lock_path(path: Path) -> Path { "{file_details.resolve_link(path)}.lock" }
 
 fn read_progress(path: Path) -> Progress {
   saved = io.read(path) catch io.Error { reason: :missing, .. } { return Progress.new() }

@@ -29,3 +29,17 @@ test "only one process at a time can change the file" {
   _first = ProgressFile.open("progress")
   expect ProgressFile.open("progress") fails FileError.in_use
 }
+
+test "a link to the file is no way around its lock" {
+  file_details.make_symlink("progress", "link")
+  (held, other): (Path, Path) = each(("progress", "link"), ("link", "progress"))
+  file = ProgressFile.open(held)
+  expect ProgressFile.open(other) fails FileError.in_use
+
+  var progress = Progress.new()
+  progress.offer("ann")
+  file.save(progress)
+  expect look_at(other).marks["ann"] == :offered
+  _ = take file
+  expect look_at(other).marks["ann"] == :uncertain
+}
