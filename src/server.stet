@@ -28,7 +28,7 @@ pub fn serve(mailing: Mailing, edit progress: Progress, file: ProgressFile) {
     any recipient in mailing.table.recipients {
       recipient.id == letter.id
         and mailing.template.missing_columns(recipient.cells).is_empty()
-        and letter.text == mailing.template.fill(recipient.cells)
+        and letter.text.bytes == mailing.template.letter_for(recipient.cells)
     }
   }
 

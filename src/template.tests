@@ -19,6 +19,7 @@ test "a mistake is reported with its line" {
   expect filled("a\n\{\{name") fails TemplateError.unclosed(2)
   expect filled("\{\{name\n}}") fails TemplateError.unclosed(1)
   expect filled("\n\n\{\{nmae}}") fails TemplateError.unknown_column(3, "nmae")
+  expect filled(`{{Name}}`) fails TemplateError.unknown_column(1, "Name")
 }
 
 test "only the values that the template uses can be missing, and each is named once" {
@@ -40,4 +41,22 @@ table Token | source: Str {
 test "any template is either refused or makes a letter that isn't empty" (tokens: List<Token>) {
   letter = filled(tokens.map(token => token.source).join("")) catch _ { return }
   expect not letter.is_empty()
+}
+
+// Parts that mean the same whatever is beside them.
+table Part   | source: Str       | in_letter: Str {
+  words      | "Dear é,\r\n"     | "Dear é,\r\n"
+  lone_brace | `{ `              | `{ `
+  closes     | "}}"              | "}}"
+  escape     | `{{}}`            | `{{`
+  name       | `{{name}}`        | "Zoë"
+  padded     | `{{ due date  }}` | "1 May"
+  in_braces  | `{{{{name}}}}`    | `{{Zoë}}`
+  note       | `{{note}}`        | `{{name}}`
+}
+
+test "every placeholder is found, wherever it stands" (parts: List<Part>) {
+  if parts.is_empty() { return }
+  expect filled(parts.map(part => part.source).join(""))
+    == parts.map(part => part.in_letter).join("")
 }
