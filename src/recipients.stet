@@ -13,6 +13,30 @@ pub type Table {
   pub readonly id_column: Text,
   pub readonly recipients: List<Recipient>,
 }
+  // The name that's saved for later runs picks out one column.
+  claim @columns.count(name => name == @id_column) == 1
+
+  // Each recipient's id is its own row's cell in that column.
+  claim every at, name in @columns {
+    if name == @id_column {
+      every recipient in @recipients { has_id_from(recipient, at) }
+    }
+  }
+
+  // One recipient's mark can't be taken for another's.
+  claim have_distinct_ids(@recipients)
+
+spec fn has_id_from(recipient: Recipient, column: Int) -> Bool {
+  recipient.id == (recipient.cells.get(column) else "")
+}
+
+spec fn have_distinct_ids(recipients: [Recipient]) -> Bool {
+  every i in 0..recipients.size {
+    every j in 0..i {
+      recipients[i].id == "" or recipients[i].id != recipients[j].id
+    }
+  }
+}
 
 pub type TableError =
   | not_csv(csv.ParseError)
@@ -37,8 +61,18 @@ pub TableError is Shown {
   }
 }
 
+spec fn rows_read() -> List<List<Text>> { next_row.calls.filter_map(call => call.result else none) }
+
 // The ids are in the first column, unless `id_column` names another.
 pub fn Table.parse(source: Str, id_column: Str? = none) -> Table {
+  claim if succeeds { result.id_column == (id_column else result.columns[0]) }
+
+  // The first row is the header, and every later one is a recipient, in the same order.
+  claim if succeeds {
+    last next_row returned none
+      and rows_read() == [result.columns] + result.recipients.map(recipient => recipient.cells)
+  }
+
   var reader = csv.reader(source, ',')
   columns = next_row(edit reader) else fail TableError.no_header
   var names = Set<Text>()
@@ -54,6 +88,11 @@ pub fn Table.parse(source: Str, id_column: Str? = none) -> Table {
 
   var recipients = List<Recipient>(), line_of = Map<Text, Size>()
   while next_row(edit reader) is some(cells) {
+    invariant rows_read() == [columns] + recipients.map(recipient => recipient.cells)
+    invariant have_distinct_ids(recipients)
+    invariant every recipient in recipients { has_id_from(recipient, id_at) }
+    invariant every recipient in recipients { recipient.id == "" or line_of.has(recipient.id) }
+
     id: Text = cells.get(id_at) else ""
     if id != "" and line_of.put(id, reader.line) is some(earlier) {
       fail TableError.repeated_id(id, earlier, reader.line)

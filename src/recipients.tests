@@ -42,3 +42,25 @@ test "a row is set aside for what it lacks, and not for a column that isn't used
     == [Problem.missing(["id"]), Problem.missing(["id"])]
   expect problems(header + "1,Lee, Ann,5,\n") == [Problem.extra_cells]
 }
+
+table Cell  | written: Str          | value: Str {
+  plain     | "Ann"                 | "Ann"
+  padded    | " Zoë\u{a0}"          | "Zoë"
+  blank     | ""                    | ""
+  spaces    | `" "`                 | ""
+  comma     | `"Lee, ""Bo"""`       | `Lee, "Bo"`
+  two_lines | "\"1 High St\nYork\"" | "1 High St\nYork"
+}
+
+test "each row keeps its own cells, id and line" (rows: List<(Cell, Cell)>) {
+  var source = "before,id,after\n", expected = List<Recipient>()
+  for at, row in rows {
+    cells: List<Text> = [row.0.value, "{at}", row.1.value]
+    expected.push(Recipient { line: source.count("\n") + 1, id: "{at}", cells })
+    source.add("{row.0.written},{at},{row.1.written}\n")
+  }
+
+  expect Table.parse(source, "id").recipients == expected
+}
+
+expect Table.parse("id\n7\n8\n 7\n") fails TableError.repeated_id("7", 2, 4)
