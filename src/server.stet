@@ -32,6 +32,25 @@ pub fn serve(mailing: Mailing, edit progress: Progress, file: ProgressFile) {
     }
   }
 
+  // Letters go in the table's order: nobody above this recipient is still in line.
+  claim before handover.offer(letter, _, _, current, _) {
+    any at, recipient in mailing.table.recipients {
+      recipient.id == letter.id and none_in_line(mailing, mailing.table.recipients[..at], current)
+    }
+  }
+
+  // An abandoned letter is the very next one offered.
+  claim before handover.offer(letter, _, _, _, _) {
+    if last handover.offer(previous, _, _, _, _) returned :abandoned { letter == previous }
+  }
+
+  // Whatever the marks say, nobody's letter is offered again unless it was abandoned.
+  claim before handover.offer(letter, _, _, _, _) {
+    every handover.offer(earlier, _, _, _, _) returned outcome {
+      earlier.id != letter.id or outcome == :abandoned
+    }
+  }
+
   // Nobody is passed over, whether for an abandoned letter or for another row's fault.
   claim if succeeds {
     last wait_for_turn returned none or none_in_line(mailing, mailing.table.recipients, progress)
@@ -49,8 +68,22 @@ pub fn serve(mailing: Mailing, edit progress: Progress, file: ProgressFile) {
     invariant wait_for_turn.calls.size == handover.offer.calls.size
     invariant every id, _ in old progress.marks { progress.marks.has(id) }
     invariant none_in_line(mailing, mailing.table.recipients[..at], progress)
+    invariant not last handover.offer returned :abandoned
+    invariant every handover.offer(earlier, _, _, _, _) returned ended {
+      ended == :abandoned or progress.marks.has(earlier.id)
+    }
 
     while mailing.standing(recipient, progress) is :in_line {
+      invariant if last handover.offer(previous, _, _, _, _) returned :abandoned {
+        previous.id == recipient.id
+          and previous.text.bytes == mailing.template.letter_for(recipient.cells)
+          and mailing.standing(recipient, progress) is :in_line
+      }
+
+      invariant every handover.offer(earlier, _, _, _, _) returned ended {
+        ended == :abandoned or progress.marks.has(earlier.id)
+      }
+
       letter = Letter { id: recipient.id, text: mailing.template.fill(recipient.cells) }
       pipe = wait_for_turn(edit lobby) else return
       outcome = handover.offer(letter, pipe, edit lobby, edit progress, file)
