@@ -1,6 +1,6 @@
 // Offers one letter to one reader, and records how that ended.
 import tasks
-import ./lobby { Lobby }
+import ./lobby { Lobby, takes_none_back }
 import ./pipes { PipeId, Pipes }
 import ./progress { Outcome, Progress, ProgressFile, only_sets }
 
@@ -56,6 +56,8 @@ pub fn offer(
     last save(_, saved) returned _ and identical(saved, progress)
   }
 
+  claim takes_none_back(old lobby, lobby)
+
   progress.offer(letter.id)
   save(file, progress)
   outcome = transfer(letter, pipe, edit lobby)
@@ -91,6 +93,15 @@ fn transfer(letter: Letter, pipe: PipeId, edit lobby: Lobby) -> Outcome {
   claim if succeeds and result == :abandoned {
     last Pipes.has_reader(asked) returned false and asked == pipe
   }
+
+  // Nor is a letter that was read to the end taken for abandoned, and so printed twice: some of it
+  // was never written, or was still in the pipe after its reader had gone.
+  claim if succeeds and result == :abandoned {
+    Pipes.write.calls.sum(call => call.result else 0) < letter.text.size
+      or after Pipes.has_reader(_) returned _ { Pipes.is_empty returned false }
+  }
+
+  claim takes_none_back(old lobby, lobby)
 
   text = letter.text.bytes
   var sent = 0, last_progress = Clock.monotonic(), stop_at: MonotonicTime? = none

@@ -18,14 +18,16 @@ pub type Lobby {
   claim every i in 0..@behind.size {
     every j in 0..i { @behind[i] != @behind[j] }
   }
-  claim every method {
-    every pipe: PipeId {
-      if (old self).has_given_out(pipe) { @has_given_out(pipe) }
-    }
-  }
+  claim every method { takes_none_back(old self, self) }
 
 pub spec fn Lobby.has_given_out(self, pipe: PipeId) -> Bool {
   pipe < @next_id and pipe != @front and not @behind.has(pipe)
+}
+
+pub spec fn takes_none_back(was: Lobby, now: Lobby) -> Bool {
+  every pipe: PipeId {
+    if was.has_given_out(pipe) { now.has_given_out(pipe) }
+  }
 }
 
 pub fn Lobby.open() -> Lobby {

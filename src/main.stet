@@ -8,6 +8,7 @@ import io
 import sockets
 import system
 import ./handover
+import ./lobby { Lobby }
 import ./mailing { Mailing }
 import ./named_pipes { NamedPipes }
 import ./pipes { Pipes }
@@ -16,6 +17,13 @@ import ./recipients { Table }
 import ./report
 import ./server
 import ./template { Template }
+
+// There's no way around the claims of `server.serve` and `handover.offer`.
+claim never uses Pipes.write except [handover.offer]
+claim never uses Pipes.close except [server.serve]
+claim never uses Pipes.publish except [Lobby.open, Lobby.admit]
+claim never uses handover.offer except [server.serve]
+claim never uses Progress.settle except [handover.offer]
 
 // Serves the next personalized letter each time someone reads a named pipe.
 data Options {

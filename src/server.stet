@@ -1,7 +1,7 @@
 // Serves the letters that are in line, in the table's order, one to each reader.
 import tasks
 import ./handover { Letter }
-import ./lobby { Lobby }
+import ./lobby { Lobby, takes_none_back }
 import ./mailing { Mailing }
 import ./pipes { PipeId, Pipes }
 import ./progress { Outcome, Progress, ProgressFile, keeps_handed_over }
@@ -63,17 +63,41 @@ pub fn serve(mailing: Mailing, edit progress: Progress, file: ProgressFile) {
       and wait_for_turn.calls.size == handover.offer.calls.size + 1
   }
 
+  // No pipe carries two offers, or one while it's at the public path.
+  claim before handover.offer(_, pipe, _, _, _) {
+    last Pipes.publish(published) returned _ and published != pipe
+  }
+
+  claim before handover.offer(_, pipe, _, _, _) {
+    every handover.offer(_, used, _, _, _) returned _ { used != pipe }
+  }
+
+  // A reader sees no end of file until its offer has returned, with the outcome saved.
+  claim before Pipes.close(pipe) {
+    last handover.offer(_, used, _, _, _) returned _ and used == pipe
+  }
+
+  // And it does see one, without waiting for another reader to come.
+  claim before wait_for_turn(_) { Pipes.close.calls.size == handover.offer.calls.size }
+  claim if succeeds { Pipes.close.calls.size == handover.offer.calls.size }
+
+  claim never uses ProgressFile.save except [handover.offer]
+
   var lobby = Lobby.open(), left = mailing.count_in_line(progress)
   for at, recipient in mailing.table.recipients {
     invariant wait_for_turn.calls.size == handover.offer.calls.size
     invariant every id, _ in old progress.marks { progress.marks.has(id) }
     invariant none_in_line(mailing, mailing.table.recipients[..at], progress)
+    invariant Pipes.close.calls.size == handover.offer.calls.size
+    invariant every handover.offer(_, used, _, _, _) returned _ { lobby.has_given_out(used) }
     invariant not last handover.offer returned :abandoned
     invariant every handover.offer(earlier, _, _, _, _) returned ended {
       ended == :abandoned or progress.marks.has(earlier.id)
     }
 
     while mailing.standing(recipient, progress) is :in_line {
+      invariant Pipes.close.calls.size == handover.offer.calls.size
+      invariant every handover.offer(_, used, _, _, _) returned _ { lobby.has_given_out(used) }
       invariant if last handover.offer(previous, _, _, _, _) returned :abandoned {
         previous.id == recipient.id
           and previous.text.bytes == mailing.template.letter_for(recipient.cells)
@@ -98,6 +122,7 @@ pub fn serve(mailing: Mailing, edit progress: Progress, file: ProgressFile) {
 }
 
 fn wait_for_turn(edit lobby: Lobby) -> PipeId? {
+  claim takes_none_back(old lobby, lobby)
   claim if succeeds and result is some(pipe) {
     not (old lobby).has_given_out(pipe) and lobby.has_given_out(pipe)
   }
