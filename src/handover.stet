@@ -32,13 +32,14 @@ pub fn offer(
   claim never uses Pipes except [transfer]
 
   // Whatever the table of outcomes says, a letter that wasn't drained is never saved as handed
-  // over, and one that was abandoned is back in line.
+  // over, one that was abandoned is back in line, and one that was cut off is left to the clerk.
   claim before save(_, saved) {
     if saved.marks.get(letter.id) == :handed_over { last transfer returned :drained }
   }
 
   claim if succeeds and result == :drained { progress.marks.get(letter.id) == :handed_over }
   claim if succeeds and result == :abandoned { not progress.marks.has(letter.id) }
+  claim if succeeds and result == :interrupted { progress.marks.get(letter.id) == :uncertain }
 
   // What's saved is what happened.
   claim before save(_, saved) {

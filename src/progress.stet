@@ -55,12 +55,16 @@ pub fn Progress.settle(edit self, id: Str, outcome: Outcome) {
   if outcome.mark is some(mark) { @marks[id] = mark } else { @marks.swap_remove(id) }
 }
 
+// Each unfinished offer has become uncertain, and nothing else has changed.
+spec fn is_recovered(was: Progress, now: Progress) -> Bool {
+  now.id_column == was.id_column and every id: Text {
+    now.marks.get(id) == if was.marks.get(id) == :offered { :uncertain } else { was.marks.get(id) }
+  }
+}
+
 // Takes account of a run that ended in the middle of an offer.
 pub fn Progress.recover(edit self) {
-  claim every id: Text {
-    @marks.get(id)
-      == if (old @marks).get(id) == :offered { :uncertain } else { (old @marks).get(id) }
-  }
+  claim is_recovered(old self, self)
 
   for _, edit mark in @marks {
     if mark == :offered { mark = :uncertain }
@@ -82,6 +86,10 @@ pub fn Progress.decide(edit self, id: Str, decision: Decision) -> Bool {
     identical(self, old self)
   }
 
+  // Whatever the table says, a confirmed letter never goes out again, and one to resend does.
+  claim if result and decision == :confirm { @marks.get(id) == :handed_over }
+  claim if result and decision == :resend { not @marks.has(id) }
+
   if @marks.get(id) != :uncertain { return false }
   if decision.mark is some(mark) { @marks[id] = mark } else { @marks.swap_remove(id) }
   true
@@ -102,18 +110,50 @@ pub FileError is Shown {
 }
 
 pub fn ProgressFile.open(path: Path) -> ProgressFile {
+  lock_file = lock_path(path)
+
   // The wait outlasts a command that only looks.
-  lock = io.lock(lock_path(path), 1s) catch io.Error { reason: :busy, .. } { fail FileError.in_use }
+  lock = io.lock(lock_file, 1s) catch io.Error { reason: :busy, .. } { fail FileError.in_use }
   ProgressFile { path, lock }
 }
 
+// An editor may have added a byte-order mark.
+spec fn stands_for(contents: [u8], progress: Progress) -> Bool {
+  text = json.unmarked(contents)
+  is_utf8(text) and json.means_as_saved(text, progress)
+}
+
+spec fn has_read(saved: Progress) -> Bool {
+  last io.read returned contents and stands_for(contents, saved)
+}
+
 pub fn ProgressFile.load(self) -> Progress {
+  claim never uses files except [io.read]
+  claim before io.read(path, _) { path == @path }
+
+  // Whatever was saved comes back, with its unfinished offer uncertain.
+  claim every saved: Progress {
+    if has_read(saved) { succeeds and is_recovered(saved, result) }
+  }
+
+  // Only a missing file is a fresh start, and not one that's damaged or can't be read.
+  claim if succeeds {
+    (io.read failed io.Error { reason: :missing, .. } and result.marks.is_empty())
+      or any saved: Progress { has_read(saved) }
+  }
+
   var progress = read_progress(@path)
   progress.recover()
   progress
 }
 
 pub fn ProgressFile.save(self, progress: Progress) {
+  // This progress is in this file, atomically and durably, in the form that `load` reads.
+  claim never uses files except [io.save]
+  claim before io.save(path, contents, durable) {
+    path == @path and durable and stands_for(contents, progress)
+  }
+
   claim if succeeds { io.save returned _ }
 
   io.save(@path, json.pretty(json.encode(progress)) + "\n")
@@ -122,10 +162,15 @@ pub fn ProgressFile.save(self, progress: Progress) {
 // Reads the file even if a server is running, in which case an offer is still open and isn't
 // uncertain.
 pub fn look_at(path: Path) -> Progress {
+  claim every saved: Progress {
+    if has_read(saved) and io.lock never failed { succeeds and is_recovered(saved, result) }
+  }
+
   // Don't leave a lock file beside a mistyped name.
   if not io.exists(path) { return Progress.new() }
 
-  _lock = io.lock(lock_path(path), 0s, shared: true) catch io.Error { reason: :busy, .. } {
+  lock_file = lock_path(path)
+  _lock = io.lock(lock_file, 0s, shared: true) catch io.Error { reason: :busy, .. } {
     return read_progress(path)
   }
 
