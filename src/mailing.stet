@@ -7,10 +7,20 @@ pub data Mailing { template: Template, table: Table }
 
 pub type Standing = in_line | set_aside(Problem) | marked(Mark)
 
+pub spec fn Mailing.is_set_aside(self, recipient: Recipient, progress: Progress) -> Bool {
+  not progress.marks.has(recipient.id) and not @table.is_complete(recipient, @template)
+}
+
+pub spec fn Mailing.needs_clerk(self, progress: Progress) -> Bool {
+  (any _, mark in progress.marks { mark == :uncertain })
+    or any recipient in @table.recipients { @is_set_aside(recipient, progress) }
+}
+
 // A mark comes first, since a later edit to a row doesn't undo what happened to its letter.
 pub fn Mailing.standing(self, recipient: Recipient, progress: Progress) -> Standing {
   claim (result is :in_line)
     == (not progress.marks.has(recipient.id) and @table.problem_with(recipient, @template) is none)
+  claim (result is :set_aside(_)) == @is_set_aside(recipient, progress)
 
   if progress.marks.get(recipient.id) is some(mark) { return :marked(mark) }
   if @table.problem_with(recipient, @template) is some(problem) { return :set_aside(problem) }

@@ -130,11 +130,14 @@ pub Problem is Shown {
   }
 }
 
+pub spec fn Table.is_complete(self, recipient: Recipient, template: Template) -> Bool {
+  recipient.id != ""
+    and recipient.cells.size <= @columns.size
+    and template.can_fill(recipient.cells)
+}
+
 pub fn Table.problem_with(self, recipient: Recipient, template: Template) -> Problem? {
-  claim (result is none)
-    == (recipient.id != ""
-      and recipient.cells.size <= @columns.size
-      and template.missing_columns(recipient.cells).is_empty())
+  claim (result is none) == @is_complete(recipient, template)
 
   // A stray comma moves every later value into the wrong column.
   if recipient.cells.size > @columns.size { return :extra_cells }

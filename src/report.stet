@@ -1,14 +1,32 @@
 // Tells the clerk which letters need her, and how far the mailing has got.
 import ./mailing { Mailing }
 import ./progress { Progress }
+import ./recipients { Problem, Recipient }
 
 // Returns whether any letter is uncertain or set aside.
 pub fn print(mailing: Mailing, progress: Progress) -> Bool {
+  // Every uncertain letter is listed, and no other.
+  claim every id, mark in progress.marks {
+    if mark == :uncertain { print_uncertain(id: id) called }
+  }
+
+  claim before print_uncertain(_, id) { progress.marks.get(id) == :uncertain }
+
+  // So is every recipient who's set aside, with the reason.
+  claim every recipient in mailing.table.recipients {
+    if mailing.is_set_aside(recipient, progress) { print_set_aside(recipient: recipient) called }
+  }
+
+  claim before print_set_aside(recipient, problem) {
+    not progress.marks.has(recipient.id)
+      and mailing.table.problem_with(recipient, mailing.template) == problem
+  }
+
+  claim result == mailing.needs_clerk(progress)
+
   // These come from the marks, so that one whose row has since been removed is still shown.
   uncertain = progress.ids_marked(:uncertain)
-  for id in uncertain {
-    Console.line("uncertain: {id} ({locate(mailing, id)}) may or may not have reached its reader")
-  }
+  for id in uncertain { print_uncertain(mailing, id) }
 
   if not uncertain.is_empty() {
     Console.line("  See it with `show`, and then `confirm` it if it was printed, or `resend` it.")
@@ -21,7 +39,7 @@ pub fn print(mailing: Mailing, progress: Progress) -> Bool {
   var set_aside = 0
   for recipient in mailing.table.recipients {
     if mailing.standing(recipient, progress) is :set_aside(problem) {
-      Console.line("set aside: {recipient.id} (line {recipient.line}) has {problem}")
+      print_set_aside(recipient, problem)
       set_aside += 1
     }
   }
@@ -33,6 +51,18 @@ pub fn print(mailing: Mailing, progress: Progress) -> Bool {
   )
 
   uncertain.size > 0 or set_aside > 0
+}
+
+fn print_uncertain(mailing: Mailing, id: Str) {
+  claim Console.line called
+
+  Console.line("uncertain: {id} ({locate(mailing, id)}) may or may not have reached its reader")
+}
+
+fn print_set_aside(recipient: Recipient, problem: Problem) {
+  claim Console.line called
+
+  Console.line("set aside: {recipient.id} (line {recipient.line}) has {problem}")
 }
 
 fn locate(mailing: Mailing, id: Str) -> LogLine {

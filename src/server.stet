@@ -9,8 +9,7 @@ import ./recipients { Recipient }
 
 spec fn none_in_line(mailing: Mailing, recipients: [Recipient], progress: Progress) -> Bool {
   every recipient in recipients {
-    progress.marks.has(recipient.id)
-      or mailing.table.problem_with(recipient, mailing.template) is not none
+    progress.marks.has(recipient.id) or mailing.is_set_aside(recipient, progress)
   }
 }
 
@@ -27,7 +26,7 @@ pub fn serve(mailing: Mailing, edit progress: Progress, file: ProgressFile) {
   claim before handover.offer(letter, _, _, _, _) {
     any recipient in mailing.table.recipients {
       recipient.id == letter.id
-        and mailing.template.missing_columns(recipient.cells).is_empty()
+        and mailing.table.is_complete(recipient, mailing.template)
         and letter.text.bytes == mailing.template.letter_for(recipient.cells)
     }
   }

@@ -90,11 +90,19 @@ fn line_at(source: Str, at: Int) -> Int { source[..at].count("\n") + 1 }
 
 spec fn Template.needs(self, column: Size) -> Bool { @pieces.has(:value(column)) }
 
+pub spec fn Template.can_fill(self, cells: [Text]) -> Bool {
+  every piece in @pieces {
+    if piece is :value(column) { column < cells.size and cells[column] != "" }
+  }
+}
+
 // Returns the columns that the template needs and this row has no value for.
 pub fn Template.missing_columns(self, cells: [Text]) -> List<Size> {
   claim every column: Size {
     result.has(column) == (@needs(column) and (column >= cells.size or cells[column] == ""))
   }
+
+  claim result.is_empty() == @can_fill(cells)
 
   var missing = List<Size>()
   for piece in @pieces {
