@@ -57,6 +57,7 @@ pub fn offer(
     last save(_, saved) returned _ and identical(saved, progress)
   }
 
+  claim progress.id_column == old progress.id_column
   claim takes_none_back(old lobby, lobby)
 
   progress.offer(letter.id)

@@ -25,6 +25,9 @@ claim never uses Pipes.publish except [Lobby.open, Lobby.admit]
 claim never uses handover.offer except [server.serve]
 claim never uses Progress.settle except [handover.offer]
 
+// Only the clerk settles an uncertain letter.
+claim never uses Progress.decide except [decide]
+
 // Serves the next personalized letter each time someone reads a named pipe.
 data Options {
   id: Text?,            // the column that tells recipients apart, if it isn't the first
@@ -83,6 +86,39 @@ fn Options.read_mailing(self, template: cli.File, table: cli.File, saved: Progre
 }
 
 fn serve(options: Options, template: cli.File, table: cli.File, pipe: cli.File) -> u8 {
+  // Serving starts from the marks that were loaded.
+  claim before server.serve(_, start, _) {
+    last ProgressFile.load returned loaded and identical(start.marks, loaded.marks)
+  }
+
+  // The id column is saved before any letter, and a mailing that has begun keeps the saved one.
+  claim before server.serve(mailing, start, _) {
+    start.id_column == mailing.table.id_column
+      and last ProgressFile.save(_, written) returned _
+      and identical(written, start)
+  }
+
+  claim before server.serve(mailing, _, _) {
+    last ProgressFile.load returned loaded
+      and (loaded.marks.is_empty()
+        or loaded.id_column is none
+        or loaded.id_column == mailing.table.id_column)
+  }
+
+  // The clerk is told what needs her before any letter goes out.
+  claim before server.serve(mailing, start, _) {
+    last report.print(listed, shown) returned _
+      and identical(listed, mailing)
+      and identical(shown, start)
+  }
+
+  // It exits with 0 only if the serving left nothing uncertain or set aside.
+  claim if succeeds {
+    any server.serve(mailing, ended, _) returned _ {
+      result == if mailing.needs_clerk(ended) { 3 } else { 0 }
+    }
+  }
+
   file = ProgressFile.open(options.progress_path(table))
   var saved = file.load()
   mailing = options.read_mailing(template, table, saved)
@@ -114,12 +150,21 @@ fn serve_at(path: Path, mailing: Mailing, edit progress: Progress, file: Progres
 }
 
 fn status(options: Options, template: cli.File, table: cli.File) -> u8 {
+  claim never uses ProgressFile.save
+  claim if succeeds {
+    last progress.look_at returned found
+      and last report.print(_, shown) returned _
+      and identical(shown, found)
+  }
+
   saved = progress.look_at(options.progress_path(table))
   _ = report.print(options.read_mailing(template, table, saved), saved)
   0
 }
 
 fn show(options: Options, template: cli.File, table: cli.File, id: Str) -> u8 {
+  claim never uses ProgressFile.save
+
   mailing = options.read_mailing(template, table, progress.look_at(options.progress_path(table)))
   recipient = mailing.table.find(id) else fail Mistake { message: "{table} has no id \"{id}\"" }
   if mailing.table.problem_with(recipient, mailing.template) is some(problem) {

@@ -80,12 +80,17 @@ pub fn serve(mailing: Mailing, edit progress: Progress, file: ProgressFile) {
   claim before wait_for_turn(_) { Pipes.close.calls.size == handover.offer.calls.size }
   claim if succeeds { Pipes.close.calls.size == handover.offer.calls.size }
 
+  // No save loses the id column, or changes a mark that the run began with.
   claim never uses ProgressFile.save except [handover.offer]
+  claim before ProgressFile.save(_, saved) {
+    saved.id_column == old progress.id_column
+      and every id, mark in old progress.marks { saved.marks.get(id) == mark }
+  }
 
   var lobby = Lobby.open(), left = mailing.count_in_line(progress)
   for at, recipient in mailing.table.recipients {
     invariant wait_for_turn.calls.size == handover.offer.calls.size
-    invariant every id, _ in old progress.marks { progress.marks.has(id) }
+    invariant every id, mark in old progress.marks { progress.marks.get(id) == mark }
     invariant none_in_line(mailing, mailing.table.recipients[..at], progress)
     invariant Pipes.close.calls.size == handover.offer.calls.size
     invariant every handover.offer(_, used, _, _, _) returned _ { lobby.has_given_out(used) }
