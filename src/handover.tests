@@ -69,7 +69,9 @@ test "after a signal, a reader has a little while to finish" {
 }
 
 test "a letter that's still with its reader after that is uncertain" {
+  began = Clock.monotonic()
   outcome = tasks.cancel_when(() => offer_to(_ => {}), () => { _ = tasks.sleep(1s) })
+  expect 4s <= Clock.monotonic() - began < 4.1s
   expect outcome == :interrupted and saved_mark() == :uncertain
 }
 

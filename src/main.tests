@@ -65,6 +65,63 @@ test "a mistake in an input stops the server before it serves anything" with sce
   })
 }
 
+test "each kind of mistake in an input is put in words" with scenarios {
+  (name, contents, message) = each(
+    ("t", "", "the template is empty"),
+    ("t", `Hi {{name`, `line 1: {{ has no }} after it on that line`),
+    ("m", "", "the table has no header row"),
+    ("m", "account,due,due\n", "two columns are named due"),
+    ("m", "number,name,due\n", "there's no column named account to take the ids from"),
+  )
+  after_a_crash(() => {
+    write_file(name, contents)
+    expect run_command("serve t m p") == mistake("{name}: {message}")
+    expect read_file("m.progress") == crashed
+  })
+}
+
+test "ids aren't guessed from one of two columns with no name" with scenarios {
+  after_a_crash(() => {
+    write_file("m.progress", `{"id_column":"","marks":{"1":"handed_over"}}`)
+    write_file("m", "name,due,,\nAnn,May,x,1\n")
+    expect run_command("serve t m p") == mistake(
+      "m: the column of ids has no name, so every other column needs one to be told from it"
+    )
+  })
+}
+
+test "the id column can be changed until a letter has been recorded" with scenarios {
+  after_a_crash(() => {
+    write_file("m.progress", `{"id_column":"account","marks":{}}`)
+    write_file("m", "account,name,due\n1,Ann,May\n1,Lee, Bo,May\n")
+    expected = """
+      set aside: Lee (line 3) has more cells than the header has (put quotes around a value with a comma)
+      0 handed over, 1 in line, 0 uncertain, 1 set aside
+
+      """
+    expect run_command("status t m --id name") == CommandResult { stdout: expected }
+  })
+}
+
+test "every uncertain letter is named, and can be settled, whatever its id" with scenarios {
+  after_a_crash(() => {
+    write_file("m.progress", `{"id_column":"account","marks":{"-x":"uncertain","Zoë":"offered"}}`)
+    write_file("m", "account,name,due\nZoë,,May\n-x,Ann,May\n")
+    expected = """
+      uncertain: -x (line 3) may or may not have reached its reader
+      uncertain: "Zoë" (line 2) may or may not have reached its reader
+        See it with `show`, and then `confirm` it if it was printed, or `resend` it.
+      0 handed over, 0 in line, 2 uncertain, 0 set aside
+
+      """
+    expect run_command("status t m") == CommandResult { stdout: expected }
+    expect run_command("resend m -- -x") == CommandResult {}
+    expect run_command("confirm m Zoë") == CommandResult {}
+    expect run_command("status t m").stdout
+      == "1 handed over, 1 in line, 0 uncertain, 0 set aside\n"
+  })
+}
+
 test "looking at a mailing that hasn't begun leaves nothing behind" with scenarios {
   after_a_crash(() => {
     expect run_command("status t typo") == mistake("typo: no such file or folder")

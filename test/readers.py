@@ -322,6 +322,39 @@ def test_a_removed_pipe_comes_back_and_a_file_is_never_replaced():
     assert open(PIPE).read() == "mine" and marks() == {"m0": "handed_over"}
 
 
+def test_a_pipe_that_is_taken_over_is_made_private():
+    letters = write_mailing(1)
+    os.mkfifo(PIPE)
+    os.chmod(PIPE, 0o666)
+    server = start()
+    with connect() as reader:
+        assert stat.S_IMODE(os.fstat(reader.fileno()).st_mode) == 0o600
+        assert stat.S_IMODE(os.stat(PIPE + ".pipes").st_mode) == 0o700
+        assert reader.read() == letters[0]
+    expect_end(server)
+
+
+def test_a_link_to_another_pipe_is_left_alone():
+    write_mailing(1)
+    os.mkfifo("other")
+    os.symlink("other", PIPE)
+    assert run("serve", "template", "table", PIPE).returncode == 1
+    assert os.readlink(PIPE) == "other" and marks() == {}
+
+
+def test_a_letter_is_saved_as_handed_over_after_its_last_byte_and_before_its_end_of_file():
+    letters = write_mailing(10)
+    server = start()
+    for n, letter in enumerate(letters):
+        with connect() as reader:
+            assert take(reader, len(letter) - 1) == letter[:-1]
+            time.sleep(0.05)
+            assert marks()[f"m{n}"] == "offered"
+            assert reader.read() == letter[-1:]
+            assert marks()[f"m{n}"] == "handed_over"
+    expect_end(server)
+
+
 def give_up(*_):
     raise TimeoutError("a reader is stuck")
 
