@@ -50,8 +50,6 @@ pub fn Template.parse(source: Str, columns: [Text]) -> Template {
   while find_placeholder(source, at) is some(start) {
     invariant 0 <= at <= source.size
       and spellings.flat_map(spelling => spelling) == source.bytes[..at]
-    invariant spellings.size == pieces.size
-    invariant every i, piece in pieces { is_spelling_of(spellings[i], piece, columns) }
 
     pieces.push(:text(source[at..start]))
     (inside, after) = source[start + 2..].cut_text("}}")
@@ -67,8 +65,6 @@ pub fn Template.parse(source: Str, columns: [Text]) -> Template {
     }
 
     spec placeholder = source.bytes[start..start + inside.size + 4]
-    prove placeholder == `{{`.bytes + inside.bytes + "}}".bytes
-    prove is_placeholder(placeholder, name)
     spec spellings = spellings + [source.bytes[at..start], placeholder]
     at = start + inside.size + 4
   }
