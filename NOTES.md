@@ -19,9 +19,9 @@
 - A row with no id, or with more cells than the header, is set aside. A short row's absent cells are blank.
 - The server won't start if two rows share an id, two columns share a name, the CSV is malformed, the template is empty or names a column that isn't there, or the progress file is damaged.
 - The template and the table are read once, at the start. Editing them later doesn't resend a letter that was handed over, and an uncertain one is still listed if its row is removed.
-- Once a letter has been recorded, the mailing keeps its id column, wherever that column moves.
+- Once a letter has been recorded, the mailing keeps its id column, wherever that column moves. It's known by its name, so it can be unnamed only if every other column has a name.
 - After SIGINT, SIGTERM or SIGHUP, the current reader has 3 seconds to finish. If it doesn't, its letter is uncertain.
 - If the server dies or stops during a letter that's larger than a pipe holds (usually 64 KB), its reader may get just the beginning, and then an end of file. That letter is uncertain.
 - Only the server's user can read the pipe. Its private names are in the folder PIPE.pipes, so the server has to be able to write beside the path.
 - A pipe of that user's that's already at the path is taken over, along with any reader that's waiting on it. A pipe that's removed is put back. Anything else at the path is left alone, and stops the server.
-- One server at a time can use a path or a progress file.
+- One server at a time can use a path or a progress file, even by a symbolic link to that file.
