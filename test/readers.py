@@ -64,6 +64,11 @@ def connect():
     return open(PIPE, "rb", buffering=0)
 
 
+def is_taken_over():
+    """Whether the pipe at the path has a name in the server's folder."""
+    return os.path.exists(PIPE + ".pipes/0")
+
+
 def take(reader, count):
     """Reads that many bytes and no more, unless the file ends first."""
     received = b""
@@ -332,6 +337,20 @@ def test_a_pipe_that_is_taken_over_is_made_private():
         assert stat.S_IMODE(os.stat(PIPE + ".pipes").st_mode) == 0o700
         assert reader.read() == letters[0]
     expect_end(server)
+
+
+def test_what_an_earlier_program_left_in_the_pipe_reaches_no_reader():
+    write_mailing(1)
+    os.mkfifo(PIPE)
+    quitter = os.open(PIPE, os.O_RDONLY | os.O_NONBLOCK)
+    with open(PIPE, "wb", buffering=0) as feeder:
+        feeder.write(b"Dear Flo, you owe 900.")
+        os.read(quitter, 5)
+        os.close(quitter)
+        server = start()
+        wait_until(lambda: server.poll() is not None or is_taken_over())
+    assert server.poll() == 1, read_letter()
+    assert marks() == {}
 
 
 def test_a_link_to_another_pipe_is_left_alone():
