@@ -1,5 +1,7 @@
 #!/usr/bin/env python3
 """Tries the built program, $PROGRAM, with real pipes, awkward readers, signals and kills."""
+import contextlib
+import itertools
 import json
 import os
 import random
@@ -64,9 +66,19 @@ def connect():
     return open(PIPE, "rb", buffering=0)
 
 
+def connect_at_once():
+    """Opens the pipe even if it has no writer."""
+    return open(os.open(PIPE, os.O_RDONLY | os.O_NONBLOCK), "rb", buffering=0)
+
+
+def make_pipe():
+    os.mkfifo(PIPE)
+    os.chmod(PIPE, 0o640)
+
+
 def is_taken_over():
-    """Whether the pipe at the path has a name in the server's folder."""
-    return os.path.exists(PIPE + ".pipes/0")
+    """Whether the pipe from make_pipe has been made private."""
+    return stat.S_IMODE(os.stat(PIPE).st_mode) == 0o600
 
 
 def take(reader, count):
@@ -341,16 +353,59 @@ def test_a_pipe_that_is_taken_over_is_made_private():
 
 def test_what_an_earlier_program_left_in_the_pipe_reaches_no_reader():
     write_mailing(1)
-    os.mkfifo(PIPE)
-    quitter = os.open(PIPE, os.O_RDONLY | os.O_NONBLOCK)
+    make_pipe()
+    quitter = connect_at_once()
     with open(PIPE, "wb", buffering=0) as feeder:
         feeder.write(b"Dear Flo, you owe 900.")
-        os.read(quitter, 5)
-        os.close(quitter)
+        quitter.read(5)
+        quitter.close()
         server = start()
         wait_until(lambda: server.poll() is not None or is_taken_over())
     assert server.poll() == 1, read_letter()
     assert marks() == {}
+
+
+def test_a_pipe_is_taken_over_only_if_it_is_empty_and_has_no_other_name():
+    states = itertools.product([b"", b"scrap"], [False, True], [False, True], [False, True])
+    wrong = []
+    for left, has_writer, has_reader, has_other_name in states:
+        if left and not has_writer and not has_reader:
+            continue  # The system empties a pipe that nobody has open.
+
+        os.chdir(tempfile.mkdtemp(dir="."))
+        letters = write_mailing(1)
+        make_pipe()
+        if has_other_name:
+            os.link(PIPE, "other")
+        before = os.stat(PIPE)
+
+        with contextlib.ExitStack() as ends:
+            reader = ends.enter_context(connect_at_once())
+            writer = ends.enter_context(open(PIPE, "wb", buffering=0))
+            writer.write(left)
+            if not has_writer:
+                writer.close()
+            if not has_reader:
+                reader.close()
+
+            server = start()
+            wait_until(lambda: server.poll() is not None or is_taken_over())
+            if not left and not has_other_name:
+                writer.close()
+                if has_reader:
+                    wait_until(lambda: marks() == {"m0": "offered"})
+                    os.set_blocking(reader.fileno(), True)
+                assert (reader.read() if has_reader else read_letter()) == letters[0]
+                expect_end(server)
+            elif server.poll() is None:
+                wrong.append(f"{left=} {has_writer=} {has_reader=} {has_other_name=}")
+            else:
+                # It's somebody else's, so it stays just as it was.
+                assert server.returncode == 1 and marks() == {}
+                after = os.stat(PIPE)
+                assert (after.st_ino, after.st_mode) == (before.st_ino, before.st_mode)
+                assert (ends.enter_context(connect_at_once()).read(99) or b"") == left
+    assert not wrong, "taken over: " + "; ".join(wrong)
 
 
 def test_a_link_to_another_pipe_is_left_alone():
