@@ -23,5 +23,5 @@
 - After SIGINT, SIGTERM or SIGHUP, the current reader has 3 seconds to finish. If it doesn't, its letter is uncertain.
 - If the server dies or stops during a letter that's larger than a pipe holds (usually 64 KB), its reader may get just the beginning, and then an end of file. That letter is uncertain.
 - Only the server's user can read the pipe. Its private names are in the folder PIPE.pipes, so the server has to be able to write beside the path.
-- A pipe of that user's that's already at the path is taken over, along with any reader that's waiting on it. A pipe that's removed is put back. Anything else at the path is left alone, and stops the server.
+- A pipe of that user's that's already at the path is taken over, along with any reader that's waiting on it, if it's empty and has no other name. A pipe that's removed is put back. Anything else at the path is left alone, and stops the server.
 - One server at a time can use a path or a progress file, even by a symbolic link to that file.

@@ -1,7 +1,7 @@
 // Named pipes in memory, with a reader's side for tests to act on.
 import io
 import sim
-import ./pipes { PipeId, Pipes }
+import ./pipes { PipeId, Pipes, UnsafePipe }
 
 // Small, so that a letter takes several writes.
 pub const capacity = 8
@@ -31,8 +31,9 @@ pub FakePipes is Pipes {
     @all.push(FakePipe {})
   }
 
-  fn adopt(edit self, pipe: PipeId) -> Bool fails io.Error {
+  fn adopt(edit self, pipe: PipeId) -> Bool fails io.Error | UnsafePipe {
     may_fail("adopt")
+    if sim.should_fail("second name") { fail UnsafePipe.has_other_name }
     inode = @at_path else return false
     @held[pipe] = inode
     @all[inode].has_writer = true

@@ -3,7 +3,11 @@
 // Nothing is written to the pipe at the public path. When a reader opens it, another pipe takes its
 // place, and only then may the reader have a turn. So one that reopens the path, however quickly,
 // can't get back into the pipe that had its last letter.
-import ./pipes { PipeId, Pipes }
+import tasks
+import ./pipes { PipeId, Pipes, UnsafePipe }
+
+// How long a program that was waiting to write to an adopted pipe gets to show itself.
+const writer_time = 100ms
 
 pub type Lobby {
   front: PipeId,  // the pipe at the public path
@@ -31,7 +35,19 @@ pub spec fn takes_none_back(was: Lobby, now: Lobby) -> Bool {
 }
 
 pub fn Lobby.open() -> Lobby {
-  if not Pipes.adopt(0) { Pipes.create(0) }
+  // The first reader's pipe is a new one, or was found to have nothing in it.
+  claim before Pipes.publish(pipe) {
+    Pipes.create(pipe) returned _ or last Pipes.is_empty(pipe) returned true
+  }
+
+  if Pipes.adopt(0) {
+    // A writer can only have been waiting if there's no reader. Adopting the pipe has let it in.
+    if not Pipes.has_reader(0) { _ = tasks.sleep(writer_time) }
+    if not Pipes.is_empty(0) { fail UnsafePipe.not_empty }
+  } else {
+    Pipes.create(0)
+  }
+
   Pipes.publish(0)
   Lobby { front: 0, behind: [], next_id: 1 }
 }

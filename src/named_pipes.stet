@@ -6,7 +6,7 @@ import io
 import net
 import tasks
 import unix
-import ./pipes { PipeId, Pipes }
+import ./pipes { PipeId, Pipes, UnsafePipe }
 
 // Letters are personal, and whoever can read a pipe can take them.
 const owner_only = 0o600
@@ -93,28 +93,31 @@ pub NamedPipes is Pipes {
     @hold(pipe)
   }
 
-  fn adopt(edit self, pipe: PipeId) -> Bool fails io.Error {
+  fn adopt(edit self, pipe: PipeId) -> Bool fails io.Error | UnsafePipe {
     found = @at_path() else return false
     if found.kind != :pipe { fail io.error(@path, :exists) }
     if found.user != Process.user() { fail io.error(@path, :denied) }
+    if found.links > 1 { fail UnsafePipe.has_other_name }
 
     file_details.make_hard_link(@path, @name_of(pipe))
-    file_details.chmod(@name_of(pipe), owner_only)
     @hold(pipe)
-    @published = found
     true
   }
 
   fn publish(edit self, pipe: PipeId) fails io.Error {
     found = @at_path()
-    if found is not none and not @is_ours(found) { fail io.error(@path, :exists) }
-
     wanted = file_details.metadata(@name_of(pipe), follow: false)
-    if is_same_file(found, wanted) { return }
+    if is_same_file(found, wanted) {
+      // An adopted pipe isn't changed, or ours to remove, until now.
+      if not @is_ours(found) { file_details.chmod(@name_of(pipe), owner_only) }
+    } else {
+      if found is not none and not @is_ours(found) { fail io.error(@path, :exists) }
 
-    link: Path = "{@folder}/next"
-    file_details.make_hard_link(@name_of(pipe), link)
-    rename(link, @path)
+      link: Path = "{@folder}/next"
+      file_details.make_hard_link(@name_of(pipe), link)
+      rename(link, @path)
+    }
+
     @published = wanted
   }
 

@@ -5,13 +5,27 @@ import io
 
 pub type PipeId = Int
 
+// Why a pipe that's already at the public path could give a reader scraps.
+pub type UnsafePipe =
+  | not_empty       // those bytes would come before the first letter
+  | has_other_name  // by that name, a reader could get back into the letter that it left
+
+pub UnsafePipe is Shown {
+  fn text(self) -> LogLine {
+    match self {
+      :not_empty => "another program has left something in the pipe, so remove the pipe first"
+      :has_other_name => "the pipe has a second name (a hard link), so remove the pipe first"
+    }
+  }
+}
+
 pub port Pipes {
   // Makes a pipe that no reader can reach yet.
   create(pipe: PipeId) fails io.Error
 
-  // Takes over a pipe that's already at the public path, where a reader may be waiting. Returns
-  // false if the path is free.
-  adopt(pipe: PipeId) -> Bool fails io.Error
+  // Holds a pipe that's already at the public path, where a reader may be waiting. Unless it's then
+  // published, it's left as it was found. Returns false if the path is free.
+  adopt(pipe: PipeId) -> Bool fails io.Error | UnsafePipe
 
   // Puts this pipe at the public path, unless it's there. It replaces the last one in one step.
   publish(pipe: PipeId) fails io.Error

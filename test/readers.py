@@ -345,9 +345,10 @@ def test_a_pipe_that_is_taken_over_is_made_private():
     os.chmod(PIPE, 0o666)
     server = start()
     with connect() as reader:
+        first = take(reader, 1)
         assert stat.S_IMODE(os.fstat(reader.fileno()).st_mode) == 0o600
         assert stat.S_IMODE(os.stat(PIPE + ".pipes").st_mode) == 0o700
-        assert reader.read() == letters[0]
+        assert first + reader.read() == letters[0]
     expect_end(server)
 
 
@@ -406,6 +407,22 @@ def test_a_pipe_is_taken_over_only_if_it_is_empty_and_has_no_other_name():
                 assert (after.st_ino, after.st_mode) == (before.st_ino, before.st_mode)
                 assert (ends.enter_context(connect_at_once()).read(99) or b"") == left
     assert not wrong, "taken over: " + "; ".join(wrong)
+
+
+def test_a_writer_that_was_waiting_on_the_pipe_adds_nothing_to_a_letter():
+    letters = write_mailing(1)
+    make_pipe()
+    feeder = subprocess.Popen(["sh", "-c", f"echo Dear Flo > {PIPE}"])
+    servers.append(feeder)
+    time.sleep(0.5)
+    server = start()
+    feeder_wrote = feeder.wait(30) == 0
+    wait_until(lambda: server.poll() is not None or is_taken_over())
+    if feeder_wrote:
+        assert server.poll() == 1 and marks() == {}
+    else:
+        assert read_letter() == letters[0]
+        expect_end(server)
 
 
 def test_a_link_to_another_pipe_is_left_alone():
