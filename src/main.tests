@@ -90,6 +90,17 @@ test "ids aren't guessed from one of two columns with no name" with scenarios {
   })
 }
 
+test "a row with a stray comma isn't taken for someone else's" with scenarios {
+  after_a_crash(() => {
+    // Flo's fee lands in the column of ids, where 1 has been handed over and 4 is Di's.
+    fee = each(1, 4)
+    write_file("m", "name,due,fee,account\nLee, Flo,May,{fee},7\nDi,June,9,4\n")
+    ended = run_command("status t m")
+    expect ended.stdout.contains("(line 2) has more cells than the header has")
+    expect ended.stdout.ends_with("1 handed over, 1 in line, 1 uncertain, 1 set aside\n")
+  })
+}
+
 test "the id column can be changed until a letter has been recorded" with scenarios {
   after_a_crash(() => {
     write_file("m.progress", `{"id_column":"account","marks":{}}`)
