@@ -16,7 +16,7 @@
 ## Other rules
 - Letters go out in the table's order. Readers that have to wait are served in the order that they came.
 - Cells, column names and placeholders are trimmed, and a cell of only spaces is missing. Names are case-sensitive. A row of empty cells is skipped.
-- A row with no id, or with more cells than the header, is set aside. A short row's absent cells are blank.
+- A row with no id, or with more cells than the header, is set aside. The latter counts as having no id, so it's listed by its line, even if its letter has gone out. A short row's absent cells are blank.
 - The server won't start if two rows share an id, two columns share a name, the CSV is malformed, the template is empty or names a column that isn't there, or the progress file is damaged.
 - The template and the table are read once, at the start. Editing them later doesn't resend a letter that was handed over, and an uncertain one is still listed if its row is removed.
 - Once a letter has been recorded, the mailing keeps its id column, wherever that column moves. It's known by its name, so it can be unnamed only if every other column has a name.

@@ -106,7 +106,7 @@ test "the id column can be changed until a letter has been recorded" with scenar
     write_file("m.progress", `{"id_column":"account","marks":{}}`)
     write_file("m", "account,name,due\n1,Ann,May\n1,Lee, Bo,May\n")
     expected = """
-      set aside: Lee (line 3) has more cells than the header has (put quotes around a value with a comma)
+      set aside: "" (line 3) has more cells than the header has (put quotes around a value with a comma)
       0 handed over, 1 in line, 0 uncertain, 1 set aside
 
       """

@@ -5,7 +5,8 @@ import system
 import unicode
 import ./template { Template }
 
-// The id is "" if its cell is blank. `line` is where the row starts in the file.
+// The id is "" if its cell is blank, or if the row has too many cells to tell which one that is.
+// `line` is where the row starts in the file.
 pub data Recipient { line: Size, id: Text, cells: List<Text> }
 
 pub type Table {
@@ -16,18 +17,22 @@ pub type Table {
   // The name that's saved for later runs picks out one column.
   claim @columns.count(name => name == @id_column) == 1
 
-  // Each recipient's id is its own row's cell in that column.
+  // Each recipient's id is its own row's cell in that column, if its cells line up.
   claim every at, name in @columns {
     if name == @id_column {
-      every recipient in @recipients { has_id_from(recipient, at) }
+      every recipient in @recipients { has_id_from(recipient, at, @columns.size) }
     }
   }
 
   // One recipient's mark can't be taken for another's.
   claim have_distinct_ids(@recipients)
 
-spec fn has_id_from(recipient: Recipient, column: Int) -> Bool {
-  recipient.id == (recipient.cells.get(column) else "")
+spec fn has_id_from(recipient: Recipient, column: Int, width: Int) -> Bool {
+  if recipient.cells.size > width {
+    recipient.id == ""
+  } else {
+    recipient.id == (recipient.cells.get(column) else "")
+  }
 }
 
 spec fn have_distinct_ids(recipients: [Recipient]) -> Bool {
@@ -90,10 +95,11 @@ pub fn Table.parse(source: Str, id_column: Str? = none) -> Table {
   while next_row(edit reader) is some(cells) {
     invariant rows_read() == [columns] + recipients.map(recipient => recipient.cells)
     invariant have_distinct_ids(recipients)
-    invariant every recipient in recipients { has_id_from(recipient, id_at) }
+    invariant every recipient in recipients { has_id_from(recipient, id_at, columns.size) }
     invariant every recipient in recipients { recipient.id == "" or line_of.has(recipient.id) }
 
-    id: Text = cells.get(id_at) else ""
+    // After a stray comma, the id's column may hold another value, or only a part of the id.
+    id: Text = if cells.size > columns.size { "" } else { cells.get(id_at) else "" }
     if id != "" and line_of.put(id, reader.line) is some(earlier) {
       fail TableError.repeated_id(id, earlier, reader.line)
     }
