@@ -101,6 +101,19 @@ test "a row with a stray comma isn't taken for someone else's" with scenarios {
   })
 }
 
+test "a missing id is given as the reason, even if its column has no name" with scenarios {
+  after_a_crash(() => {
+    write_file("m", ",name,due\n,Ann,May\n,Bo,\n")
+    expected = """
+      set aside: "" (line 2) has no value for the id
+      set aside: "" (line 3) has no value for due, the id
+      0 handed over, 0 in line, 0 uncertain, 2 set aside
+
+      """
+    expect run_command("status t m --progress other") == CommandResult { stdout: expected }
+  })
+}
+
 test "the id column can be changed until a letter has been recorded" with scenarios {
   after_a_crash(() => {
     write_file("m.progress", `{"id_column":"account","marks":{}}`)
