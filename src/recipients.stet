@@ -124,8 +124,11 @@ pub fn Table.find(self, id: Str) -> read Recipient? {
   @recipients.first_where(recipient => recipient.id == id)
 }
 
+// What the clerk is told that a row lacks.
+pub type Label = Text where not it.is_empty()
+
 // Why a recipient is set aside.
-pub type Problem = missing(columns: List<Text>) | extra_cells
+pub type Problem = missing(columns: List<Label>) | extra_cells
 
 pub Problem is Shown {
   fn text(self) -> LogLine {
@@ -148,7 +151,7 @@ pub fn Table.problem_with(self, recipient: Recipient, template: Template) -> Pro
   // A stray comma moves every later value into the wrong column.
   if recipient.cells.size > @columns.size { return :extra_cells }
 
-  var missing = template.missing_columns(recipient.cells).map(column => @columns[column])
+  var missing = template.missing_columns(recipient.cells).map(column => Label(@columns[column]))
   if recipient.id == "" { missing.push_unique(@id_column) }
   if missing.is_empty() { none } else { :missing(missing) }
 }
