@@ -152,6 +152,9 @@ pub fn Table.problem_with(self, recipient: Recipient, template: Template) -> Pro
   if recipient.cells.size > @columns.size { return :extra_cells }
 
   var missing = template.missing_columns(recipient.cells).map(column => Label(@columns[column]))
-  if recipient.id == "" { missing.push_unique(@id_column) }
+  if recipient.id == "" {
+    missing.push_unique(if @id_column == "" { "the id" } else { @id_column })
+  }
+
   if missing.is_empty() { none } else { :missing(missing) }
 }
