@@ -103,6 +103,9 @@ fn transfer(letter: Letter, pipe: PipeId, edit lobby: Lobby) -> Outcome {
       or after Pipes.has_reader(_) returned _ { Pipes.is_empty returned false }
   }
 
+  // However long a reader stalls, it's only cut off if the server has been told to stop.
+  claim if succeeds and result == :interrupted { is_stopping returned true }
+
   claim takes_none_back(old lobby, lobby)
 
   text = letter.text.bytes
@@ -124,7 +127,7 @@ fn transfer(letter: Letter, pipe: PipeId, edit lobby: Lobby) -> Outcome {
     if not has_reader { return :abandoned }
 
     now = Clock.monotonic()
-    if stop_at is none and tasks.is_canceled() { stop_at = now + grace }
+    if stop_at is none and is_stopping() { stop_at = now + grace }
     if stop_at is some(deadline) and now >= deadline { return :interrupted }
     if not has_warned and now - last_progress >= patience {
       Log.line("waiting for the reader of {letter.id} to finish or quit")
@@ -135,6 +138,9 @@ fn transfer(letter: Letter, pipe: PipeId, edit lobby: Lobby) -> Outcome {
     pause(now - last_progress)
   }
 }
+
+// Whether the server has been told to stop. A claim can't name `tasks.is_canceled` itself.
+pub fn is_stopping() -> Bool { tasks.is_canceled() }
 
 // A writer isn't woken when its pipe gets a reader or runs empty, so the server looks: often just
 // after something has happened, and less often as things stay quiet.

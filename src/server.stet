@@ -1,5 +1,4 @@
 // Serves the letters that are in line, in the table's order, one to each reader.
-import tasks
 import ./handover { Letter }
 import ./lobby { Lobby, takes_none_back }
 import ./mailing { Mailing }
@@ -118,7 +117,7 @@ pub fn serve(mailing: Mailing, edit progress: Progress, file: ProgressFile) {
       if outcome != :abandoned { left -= 1 }
 
       // A script that reopens the path at the end of its last letter should find it gone.
-      if left == 0 or tasks.is_canceled() { Pipes.withdraw() }
+      if left == 0 or handover.is_stopping() { Pipes.withdraw() }
       Pipes.close(pipe)
       log_outcome(letter.id, outcome, left)
     }
@@ -131,8 +130,11 @@ fn wait_for_turn(edit lobby: Lobby) -> PipeId? {
     not (old lobby).has_given_out(pipe) and lobby.has_given_out(pipe)
   }
 
+  // However long nobody comes, the server only gives up if it's been told to stop.
+  claim if succeeds and result is none { handover.is_stopping returned true }
+
   since = Clock.monotonic()
-  while not tasks.is_canceled() {
+  while not handover.is_stopping() {
     if lobby.next_turn() is some(pipe) { return pipe }
     handover.pause(Clock.monotonic() - since)
   }

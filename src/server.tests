@@ -1,5 +1,6 @@
 import sim
 import system { FakeDisk, FakeLog }
+import tasks
 import ./fake_pipes { FakePipes }
 import ./recipients { Table }
 import ./template { Template }
