@@ -12,7 +12,7 @@ import ./lobby { Lobby }
 import ./mailing { Mailing }
 import ./named_pipes { NamedPipes }
 import ./pipes { Pipes }
-import ./progress { Decision, Progress, ProgressFile }
+import ./progress { Decision, Progress, ProgressFile, only_sets }
 import ./recipients { Table }
 import ./report
 import ./server
@@ -176,6 +176,15 @@ fn show(options: Options, template: cli.File, table: cli.File, id: Str) -> u8 {
 }
 
 fn decide(options: Options, table: cli.File, id: Str, decision: Decision) -> u8 {
+  // It succeeds only once this decision, on this letter, has been saved, with no other change.
+  claim if succeeds {
+    last ProgressFile.load returned loaded
+      and loaded.marks.get(id) == :uncertain
+      and last ProgressFile.save(_, written) returned _
+      and only_sets(loaded.marks, written.marks, id, decision.mark)
+      and written.id_column == loaded.id_column
+  }
+
   file = ProgressFile.open(options.progress_path(table))
   var saved = file.load()
   if not saved.decide(id, decision) {
@@ -187,6 +196,15 @@ fn decide(options: Options, table: cli.File, id: Str, decision: Decision) -> u8 
 }
 
 fn run(options: Options) -> u8 {
+  // No letter is confirmed or resent unless that's what the clerk asked for.
+  claim before decide(_, _, id, decision) {
+    match options.command {
+      :confirm(_, asked) => id == asked and decision == :confirm
+      :resend(_, asked) => id == asked and decision == :resend
+      else => false
+    }
+  }
+
   match options.command {
     :serve(template, table, pipe) => serve(options, template, table, pipe)
     :status(template, table) => status(options, template, table)
