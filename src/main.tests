@@ -50,6 +50,18 @@ test "the place is kept when rows and columns are mended, moved and removed" wit
   })
 }
 
+test "ids that a spreadsheet has changed don't get their letters again" with scenarios {
+  after_a_crash(() => {
+    saved = `{"id_column": "account", "marks": {"007": "handed_over", "009": "handed_over"}}`
+    write_file("m.progress", saved)
+    write_file("m", "account,name,due\n7,Ann,1 May\n8,Bo,2 May\n9,Cy,3 May\n")
+    expect run_command("serve t m p") == mistake(
+      `m has no row for 2 recorded ids, such as "007". Restore the ids, or give --rows-removed`
+    )
+    expect read_file("m.progress") == saved
+  })
+}
+
 test "a mistake in an input stops the server before it serves anything" with scenarios {
   after_a_crash(() => {
     expect run_command("serve x m p") == mistake("x: no such file or folder")
