@@ -25,6 +25,9 @@ claim never uses Pipes.publish except [Lobby.open, Lobby.admit]
 claim never uses handover.offer except [server.serve]
 claim never uses Progress.settle except [handover.offer]
 
+// Nor around those of `serve`.
+claim never uses server.serve except [serve]
+
 // Only the clerk settles an uncertain letter.
 claim never uses Progress.decide except [decide]
 
@@ -32,6 +35,7 @@ claim never uses Progress.decide except [decide]
 data Options {
   id: Text?,            // the column that tells recipients apart, if it isn't the first
   progress: cli.File?,  // where the place is saved, if it isn't in TABLE.progress
+  rows_removed: Bool,   // serve even if some recorded ids are no longer in the table
   command: Command,
 }
 
@@ -103,6 +107,19 @@ fn serve(options: Options, template: cli.File, table: cli.File, pipe: cli.File) 
       and (loaded.marks.is_empty()
         or loaded.id_column is none
         or loaded.id_column == mailing.table.id_column)
+  }
+
+  // A recorded id that has no row may be someone's who is back in line under another. So no letter
+  // goes out then, and nothing is saved, unless the clerk says that the row was removed.
+  claim before server.serve(mailing, start, _) {
+    options.rows_removed or every id, _ in start.marks { mailing.table.has_id(id) }
+  }
+
+  claim before ProgressFile.save(_, _) {
+    options.rows_removed
+      or (last ProgressFile.load returned loaded
+        and last Options.read_mailing returned mailing
+        and every id, _ in loaded.marks { mailing.table.has_id(id) })
   }
 
   // The clerk is told what needs her before any letter goes out.

@@ -62,6 +62,50 @@ test "ids that a spreadsheet has changed don't get their letters again" with sce
   })
 }
 
+// What has become of a recipient's row since the last run.
+type Edit = kept | blank_value | changed_id | blank_id | stray_comma | removed
+data History { mark: progress.Mark?, edit_since: Edit }
+
+fn Edit.row(self, id: Str) -> Text {
+  match self {
+    :kept => "{id},Ann,May\n"
+    :blank_value => "{id},,May\n"
+    :changed_id => "{id.trim_prefix("00")},Ann,May\n"
+    :blank_id => ",Ann,May\n"
+    :stray_comma => "{id},Lee, Ann,May\n"
+    :removed => ""
+  }
+}
+
+test "the server starts only if each recorded id has a row, or the clerk says that it's removed" (
+  histories: List<History>,
+  rows_removed: Bool,
+) with scenarios {
+  var rows = "account,name,due\n", marks = List<Text>(), lost = List<Text>()
+  for at, history in histories {
+    id = "00{at}"
+    rows.add(history.edit_since.row(id))
+    mark = history.mark else continue
+    marks.push("\"{id}\":\"{mark.name}\"")
+    if history.edit_since is not :kept | :blank_value { lost.push(id) }
+  }
+
+  saved = "\{\"id_column\":\"account\",\"marks\":\{{marks.join(",")}}}"
+  after_a_crash(() => {
+    write_file("m", rows)
+    write_file("m.progress", saved)
+    ended = run_command(if rows_removed { "serve t m p --rows-removed" } else { "serve t m p" })
+    if rows_removed or lost.is_empty() {
+      // It gets as far as its report, after which it needs real pipes.
+      expect ended.stdout == run_command("status t m").stdout
+    } else {
+      expect ended.exit_code == 2 and ended.stdout == "" and read_file("m.progress") == saved
+      expect ended.stderr.contains(" {lost.size} recorded id")
+      expect lost.any(id => ended.stderr.contains(id))
+    }
+  })
+}
+
 test "a mistake in an input stops the server before it serves anything" with scenarios {
   after_a_crash(() => {
     expect run_command("serve x m p") == mistake("x: no such file or folder")

@@ -120,6 +120,10 @@ fn next_row(edit reader: csv.Reader) -> List<Text>? {
   none
 }
 
+pub spec fn Table.has_id(self, id: Str) -> Bool {
+  id != "" and any recipient in @recipients { recipient.id == id }
+}
+
 pub fn Table.find(self, id: Str) -> read Recipient? {
   @recipients.first_where(recipient => recipient.id == id)
 }
