@@ -6,7 +6,6 @@
 - **What if a reader quits with the whole letter in its buffer?** It counts as handed over, since it was drained. So after `head -n 1`, or a script that fails at its first line, a short letter is never printed and nobody is told. Holding back the last byte would catch those, but a reader that reads only once would then never get a whole letter.
 - **What if two readers don't take turns?** One that comes while another is reading waits for a pipe of its own. But two that open the path between two looks by the server are on the same pipe, and may split one letter, which counts as handed over. Looks are usually up to 20 ms apart, but there are none during a save, or while the server is down after a crash. The spec says that readers take turns, so this is left.
 - **What if another program writes to the path?** Its bytes reach the reader along with a letter, as after `show ... > PIPE`. The server only looks for such bytes when it starts. To keep writers out, the pipe would have to be read-only, and the server would need another way to find its readers.
-- **What makes a recipient the same one in the next run?** An id in the table, and not the row's position, so that the clerk can mend, add and sort rows between runs. If an id changes, as when a spreadsheet turns 007 into 7, that letter goes out again with no warning. The server could refuse to start when a recorded id has left the table, but then no row could be removed.
 - **What makes it the same mailing?** The progress file, which by default goes by the table's name as it's typed. A renamed table, or a link to it, starts again from the top unless `--progress` is given. The server could ask for a flag before it begins a new mailing.
 - **Should a short row be set aside?** Its absent cells count as blank ones at the end. If the cell that was dropped is in the middle, later values move left, and the letter can go out with the wrong ones. Setting aside every short row would stop that, and would also stop tables that leave off their blank last cells.
 
@@ -17,6 +16,7 @@
 4. A letter that was handed over is never offered again, in this run or a later one.
 5. A letter that a crash left uncertain is shown to the clerk, and is neither sent again nor counted until she decides.
 6. No letter goes out with a value missing. Its recipient is set aside with a reason, and the rest carry on.
+7. Unless the clerk gives `--rows-removed`, no letter is offered while a recorded id is missing from the table.
 
 ## Other rules
 - Letters go out in the table's order. Readers that have to wait are served in the order that they came.
@@ -25,6 +25,7 @@
 - The server won't start if two rows share an id, two columns share a name, the CSV is malformed, the template is empty or names a column that isn't there, or the progress file is damaged.
 - A byte-order mark is skipped in the table, but one in the template begins every letter.
 - The template and the table are read once, at the start. Editing them later doesn't resend a letter that was handed over, and an uncertain one is still listed if its row is removed.
+- A recipient is known between runs by its id, exactly as it's written, and not by its row's position. So rows can be mended, added and sorted.
 - Once a letter has been recorded, the mailing keeps its id column, wherever that column moves. It's known by its name, so it can be unnamed only if every other column has a name.
 - After SIGINT, SIGTERM or SIGHUP, the current reader has 3 seconds to finish. If it doesn't, its letter is uncertain.
 - Only the server's user can read the pipe. Its private names are in the folder PIPE.pipes, so the server has to be able to write beside the path. It removes any pipe that it finds in that folder.

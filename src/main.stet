@@ -89,6 +89,15 @@ fn Options.read_mailing(self, template: cli.File, table: cli.File, saved: Progre
   Mailing { template: read_template(template, rows), table: rows }
 }
 
+// A changed id looks just like a removed row, and its letter would go out again.
+fn check_recorded_ids(table: cli.File, mailing: Mailing, saved: Progress) {
+  lost = mailing.lost_ids(saved)
+  example = lost.first() else return
+  count = lost.size.with_noun("recorded id")
+  advice = "Restore the ids, or give --rows-removed"
+  fail Mistake { message: "{table} has no row for {count}, such as \"{example}\". {advice}" }
+}
+
 fn serve(options: Options, template: cli.File, table: cli.File, pipe: cli.File) -> u8 {
   // Serving starts from the marks that were loaded.
   claim before server.serve(_, start, _) {
@@ -139,6 +148,7 @@ fn serve(options: Options, template: cli.File, table: cli.File, pipe: cli.File) 
   file = ProgressFile.open(options.progress_path(table))
   var saved = file.load()
   mailing = options.read_mailing(template, table, saved)
+  if not options.rows_removed { check_recorded_ids(table, mailing, saved) }
   saved.id_column = mailing.table.id_column
 
   // From here on, `status` takes an offer in the file for one of this run's.

@@ -62,6 +62,22 @@ test "ids that a spreadsheet has changed don't get their letters again" with sce
   })
 }
 
+test "only the server needs --rows-removed, and the other commands accept it" with scenarios {
+  option = each("", " --rows-removed")
+  decision = each("confirm", "resend")
+  after_a_crash(() => {
+    write_file("m", "account,name,due\n1,Ann,May\n")
+    expect run_command("serve t m p") == mistake(
+      `m has no row for 1 recorded id, such as "2". Restore the ids, or give --rows-removed`
+    )
+    expect read_file("m.progress") == crashed
+
+    expect run_command("status t m{option}").stdout.starts_with("uncertain: 2 (no longer in the")
+    expect run_command("show t m 1{option}") == CommandResult { stdout: "Ann, renew by May." }
+    expect run_command("{decision} m 2{option}") == CommandResult {}
+  })
+}
+
 // What has become of a recipient's row since the last run.
 type Edit = kept | blank_value | changed_id | blank_id | stray_comma | removed
 data History { mark: progress.Mark?, edit_since: Edit }

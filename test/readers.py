@@ -241,6 +241,29 @@ def test_moving_the_columns_between_runs_repeats_no_letter():
         expect_end(server)
 
 
+def test_rows_removed_lasts_for_one_run_and_keeps_the_records():
+    write("template", "Dear {{name}}")
+    write("table", "account,name\n101,Ann\n")
+    recorded = {"101": "handed_over", "102": "handed_over"}
+    write("table.progress", json.dumps({"id_column": "account", "marks": recorded}))
+    expect_end(start("--rows-removed"))
+    assert report() == "2 handed over, 0 in line, 0 uncertain, 0 set aside\n" * 2
+
+    write("table", "account,name\n101,Ann\n103,Cy\n")
+    refused = run("serve", "template", "table", PIPE)
+    assert (refused.returncode, refused.stdout) == (2, "") and "102" in refused.stderr
+    assert not os.path.lexists(PIPE) and not os.path.exists(PIPE + ".pipes")
+
+    server = start("--rows-removed")
+    assert read_letter() == b"Dear Cy"
+    expect_end(server)
+
+    # The row comes back, and its letter doesn't.
+    write("table", "account,name\n101,Ann\n102,Bo\n103,Cy\n")
+    expect_end(start())
+    assert marks() == {**recorded, "103": "handed_over"}
+
+
 def test_the_clerk_is_told_before_the_first_letter_and_after_the_last():
     write("template", "Dear {{name}}")
     write("table", "id,name\n1,Ann\n2,\n3,Cy\n")
