@@ -173,6 +173,30 @@ test "a row with a stray comma isn't taken for someone else's" with scenarios {
   })
 }
 
+const short_row = `set aside: "" (line 3) has fewer cells than the header has`
+  + " (give every column a cell, even a blank one)\n"
+
+test "a row that has lost a cell gets no letter with the wrong values" with scenarios {
+  after_a_crash(() => {
+    write_file("m", "account,name,due,note\n101,Ann,1 May,\n102,May,urgent\n,\n103,Cy,3 May,post\n")
+    expect run_command("status t m --progress other") == CommandResult {
+      stdout: short_row + "0 handed over, 2 in line, 0 uncertain, 1 set aside\n",
+    }
+
+    expect run_command("show t m 102") == mistake(`m has no id "102"`)
+  })
+}
+
+test "a row that has lost a cell isn't taken for someone else's" with scenarios {
+  after_a_crash(() => {
+    write_file("m.progress", `{"id_column": "account", "marks": {"1": "handed_over"}}`)
+    write_file("m", "name,due,account,fee\nAnn,May,1,9\nFlo,7,1\nDi,June,4,9\n")
+    expect run_command("status t m --id account") == CommandResult {
+      stdout: short_row + "1 handed over, 1 in line, 0 uncertain, 1 set aside\n",
+    }
+  })
+}
+
 test "a missing id is given as the reason, even if its column has no name" with scenarios {
   after_a_crash(() => {
     write_file("m", ",name,due\n,Ann,May\n,Bo,\n")
