@@ -79,7 +79,7 @@ test "only the server needs --rows-removed, and the other commands accept it" wi
 }
 
 // What has become of a recipient's row since the last run.
-type Edit = kept | blank_value | changed_id | blank_id | stray_comma | removed
+type Edit = kept | blank_value | changed_id | blank_id | stray_comma | dropped_cell | removed
 data History { mark: progress.Mark?, edit_since: Edit }
 
 fn Edit.row(self, id: Str) -> Text {
@@ -89,6 +89,7 @@ fn Edit.row(self, id: Str) -> Text {
     :changed_id => "{id.trim_prefix("00")},Ann,May\n"
     :blank_id => ",Ann,May\n"
     :stray_comma => "{id},Lee, Ann,May\n"
+    :dropped_cell => "{id},May\n"
     :removed => ""
   }
 }

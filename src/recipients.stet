@@ -28,10 +28,10 @@ pub type Table {
   claim have_distinct_ids(@recipients)
 
 spec fn has_id_from(recipient: Recipient, column: Int, width: Int) -> Bool {
-  if recipient.cells.size > width {
-    recipient.id == ""
+  if recipient.cells.size == width {
+    recipient.id == recipient.cells.get(column)
   } else {
-    recipient.id == (recipient.cells.get(column) else "")
+    recipient.id == ""
   }
 }
 
@@ -145,7 +145,7 @@ pub Problem is Shown {
 
 pub spec fn Table.is_complete(self, recipient: Recipient, template: Template) -> Bool {
   recipient.id != ""
-    and recipient.cells.size <= @columns.size
+    and recipient.cells.size == @columns.size
     and template.can_fill(recipient.cells)
 }
 

@@ -21,10 +21,12 @@ pub fn serve(mailing: Mailing, edit progress: Progress, file: ProgressFile) {
     not (old progress.marks).has(letter.id) and not current.marks.has(letter.id)
   }
 
-  // Each letter is filled from its own recipient's row, which has every value that it needs.
+  // Each letter is filled from its own recipient's row, which has one cell for each column, and
+  // every value that it needs.
   claim before handover.offer(letter, _, _, _, _) {
     any recipient in mailing.table.recipients {
       recipient.id == letter.id
+        and recipient.cells.size == mailing.table.columns.size
         and mailing.table.is_complete(recipient, mailing.template)
         and letter.text.bytes == mailing.template.letter_for(recipient.cells)
     }
