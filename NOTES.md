@@ -7,7 +7,6 @@
 - **What if two readers don't take turns?** One that comes while another is reading waits for a pipe of its own. But two that open the path between two looks by the server are on the same pipe, and may split one letter, which counts as handed over. Looks are usually up to 20 ms apart, but there are none during a save, or while the server is down after a crash. The spec says that readers take turns, so this is left.
 - **What if another program writes to the path?** Its bytes reach the reader along with a letter, as after `show ... > PIPE`. The server only looks for such bytes when it starts. To keep writers out, the pipe would have to be read-only, and the server would need another way to find its readers.
 - **What makes it the same mailing?** The progress file, which by default goes by the table's name as it's typed. A renamed table, or a link to it, starts again from the top unless `--progress` is given. The server could ask for a flag before it begins a new mailing.
-- **Should a short row be set aside?** Its absent cells count as blank ones at the end. If the cell that was dropped is in the middle, later values move left, and the letter can go out with the wrong ones. Setting aside every short row would stop that, and would also stop tables that leave off their blank last cells.
 
 ## Rules that must always hold
 1. No reader gets scraps of someone else's letter. What it reads is one letter, from the top.
@@ -17,11 +16,12 @@
 5. A letter that a crash left uncertain is shown to the clerk, and is neither sent again nor counted until she decides.
 6. No letter goes out with a value missing. Its recipient is set aside with a reason, and the rest carry on.
 7. Unless the clerk gives `--rows-removed`, no letter is offered while a recorded id is missing from the table.
+8. No letter is filled from a row whose cells don't match the header in number, and such a row never affects another recipient.
 
 ## Other rules
 - Letters go out in the table's order. Readers that have to wait are served in the order that they came.
-- Cells, column names and placeholders are trimmed, and a cell of only spaces is missing. Names are case-sensitive. A row of empty cells is skipped.
-- A row with no id, or with more cells than the header, is set aside. The latter counts as having no id, so it's listed by its line, even if its letter has gone out.
+- Cells, column names and placeholders are trimmed, and a cell of only spaces is missing. Names are case-sensitive. A row of empty cells is skipped, however many it has.
+- A row with no id is set aside. One with too many or too few cells has no id, so it's listed by its line, even if its letter has gone out. That letter's id is then missing from the table, just as if the row had been removed, so rule 7 applies.
 - The server won't start if two rows share an id, two columns share a name, the CSV is malformed, the template is empty or names a column that isn't there, or the progress file is damaged.
 - A byte-order mark is skipped in the table, but one in the template begins every letter.
 - The template and the table are read once, at the start. Editing them later doesn't resend a letter that was handed over, and an uncertain one is still listed if its row is removed.

@@ -5,8 +5,8 @@ import system
 import unicode
 import ./template { Template }
 
-// The id is "" if its cell is blank, or if the row has too many cells to tell which one that is.
-// `line` is where the row starts in the file.
+// The id is "" if its cell is blank, or if the row has too many or too few cells to tell which one
+// that is. `line` is where the row starts in the file.
 pub data Recipient { line: Size, id: Text, cells: List<Text> }
 
 pub type Table {
@@ -98,8 +98,8 @@ pub fn Table.parse(source: Str, id_column: Str? = none) -> Table {
     invariant every recipient in recipients { has_id_from(recipient, id_at, columns.size) }
     invariant every recipient in recipients { recipient.id == "" or line_of.has(recipient.id) }
 
-    // After a stray comma, the id's column may hold another value, or only a part of the id.
-    id: Text = if cells.size > columns.size { "" } else { cells.get(id_at) else "" }
+    // With a comma too many or too few, the id's column may hold another value, or part of one.
+    id: Text = if cells.size == columns.size { cells[id_at] } else { "" }
     if id != "" and line_of.put(id, reader.line) is some(earlier) {
       fail TableError.repeated_id(id, earlier, reader.line)
     }
@@ -132,13 +132,15 @@ pub fn Table.find(self, id: Str) -> read Recipient? {
 pub type Label = Text where not it.is_empty()
 
 // Why a recipient is set aside.
-pub type Problem = missing(columns: List<Label>) | extra_cells
+pub type Problem = missing(columns: List<Label>) | extra_cells | absent_cells
 
 pub Problem is Shown {
   fn text(self) -> LogLine {
     match self {
       :missing(columns) => "no value for {system.unquoted_line(columns.join(", "))}"
       :extra_cells => "more cells than the header has (put quotes around a value with a comma)"
+      :absent_cells =>
+        "fewer cells than the header has (give every column a cell, even a blank one)"
     }
   }
 }
@@ -152,8 +154,9 @@ pub spec fn Table.is_complete(self, recipient: Recipient, template: Template) ->
 pub fn Table.problem_with(self, recipient: Recipient, template: Template) -> Problem? {
   claim (result is none) == @is_complete(recipient, template)
 
-  // A stray comma moves every later value into the wrong column.
+  // A stray comma or a lost cell moves every later value into the wrong column.
   if recipient.cells.size > @columns.size { return :extra_cells }
+  if recipient.cells.size < @columns.size { return :absent_cells }
 
   var missing = template.missing_columns(recipient.cells).map(column => Label(@columns[column]))
   if recipient.id == "" {

@@ -35,12 +35,17 @@ test "a table that can't be trusted is refused whole" {
 
 test "a row is set aside for what it lacks, and not for a column that isn't used" {
   header = "id,name,fee,note\n"
-  expect problems(header + "1,Ann,5,\n2,Bo,0\n") == [none, none]
-  expect problems(header + "1,\u{a0} ,5,x\n2\n")
+  expect problems(header + "1,Ann,5,\n2,Bo,0,\n") == [none, none]
+  expect problems(header + "1,\u{a0} ,5,x\n2,,,\n")
     == [Problem.missing(["name"]), Problem.missing(["name", "fee"])]
   expect problems(header + ",Ann,5,\n,Bo,5,\n")
     == [Problem.missing(["id"]), Problem.missing(["id"])]
   expect problems(header + "1,Lee, Ann,5,\n") == [Problem.extra_cells]
+}
+
+test "a short row is set aside whatever it lacks, unless all of its cells are empty" {
+  expect problems("id,name,fee,note\n2,Bo,0\n2\n,\n \n,,,,,\n")
+    == [Problem.absent_cells, Problem.absent_cells]
 }
 
 table Cell  | written: Str          | value: Str {
