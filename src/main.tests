@@ -1,7 +1,8 @@
 // These run the real main on a simulated machine, which has no named pipes. The scripts in test/
 // cover the serving.
 import server/scenarios {
-  CommandResult, check_all_or_nothing, check_concurrent, read_file, run_command, write_file,
+  CommandResult, check_all_or_nothing, check_concurrent, main_host, read_file, run_command,
+  write_file,
 }
 
 const members = "account,name,due\n1,Ann,May\n2,Bo,May\n3,,\n4,Di,June\n,Ed,June\n"
@@ -240,6 +241,14 @@ test "every uncertain letter is named, and can be settled, whatever its id" with
     expect run_command("confirm m Zoë") == CommandResult {}
     expect run_command("status t m").stdout
       == "1 handed over, 1 in line, 0 uncertain, 0 set aside\n"
+  })
+}
+
+test "a mistyped folder for the pipe is named, and isn't made" with scenarios {
+  after_a_crash(() => {
+    expect run_command("serve t m no/such/letters")
+      == mistake("there's no folder no/such to put the pipe in")
+    expect not main_host().edit_disk(disk => disk.is_folder("no"))
   })
 }
 
