@@ -1,0 +1,67 @@
+#!/usr/bin/env python3
+"""Gives the built program, $PROGRAM, paths that lead nowhere, and sees what it leaves on disk."""
+import itertools
+import os
+import shlex
+import subprocess
+import tempfile
+from pathlib import Path
+
+PROGRAM = os.environ["PROGRAM"]
+TOP = os.getcwd()
+
+# A mailing that hasn't begun, one with a letter still in line, and one with none.
+MARKS = [None, '{"1":"uncertain"}', '{"1":"uncertain","2":"handed_over"}']
+NOT_FOLDERS = ["no", "no/such", "folder/no", "no/../folder", "template", "dangling"]
+wrong = []
+
+
+def set_up(marks):
+    os.chdir(tempfile.mkdtemp(dir=TOP))
+    Path("template").write_text("Dear {{name}}")
+    Path("table").write_text("id,name\n1,Ann\n2,Bo\n")
+    if marks:
+        Path("table.progress").write_text(f'{{"id_column":"id","marks":{marks}}}')
+    os.mkdir("folder")
+    os.symlink("folder", "linked")
+    os.symlink("gone", "dangling")
+
+
+def on_disk():
+    return {str(path): path.is_file() and path.read_bytes() for path in Path().rglob("*")}
+
+
+def run(command):
+    """Returns the exit code, the output and the errors. A server that's waiting is killed."""
+    try:
+        ended = subprocess.run([PROGRAM, *shlex.split(command)], capture_output=True, timeout=30)
+    except subprocess.TimeoutExpired:
+        return None, b"", b""
+    return ended.returncode, ended.stdout, ended.stderr
+
+
+def expect_refusal(marks, command, named):
+    set_up(marks)
+    before = on_disk()
+    code, output, errors = run(command)
+    changed = sorted({name for name, _ in before.items() ^ on_disk().items()})
+    if (code, output, changed) != (2, b"", []) or named.encode() not in errors:
+        wrong.append(f"{command}, with {marks=}: {code=} {output=} {errors=} {changed=}")
+
+
+def test_a_pipe_with_no_folder_is_refused_and_changes_nothing():
+    for marks, folder, name in itertools.product(MARKS, NOT_FOLDERS, ["letters", ""]):
+        expect_refusal(marks, f"serve template table {folder}/{name}", named=folder)
+
+
+def test_a_pipe_can_be_in_any_folder_that_exists():
+    for folder in [".", "folder", "folder/", "folder/.", "folder/..", "linked", shlex.quote(TOP)]:
+        set_up(MARKS[-1])
+        code, _, errors = run(f"serve template table {folder}/letters")
+        assert code == 3, (folder, code, errors)
+
+
+for name, test in list(globals().items()):
+    if name.startswith("test_"):
+        test()
+assert not wrong, f"{len(wrong)} went wrong:\n" + "\n".join(wrong)
