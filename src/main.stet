@@ -98,6 +98,16 @@ fn check_recorded_ids(table: cli.File, mailing: Mailing, saved: Progress) {
   fail Mistake { message: "{table} has no row for {count}, such as \"{example}\". {advice}" }
 }
 
+// Serving would make a missing folder, and wait there for a reader who never comes.
+fn check_pipe_folder(pipe: cli.File) {
+  // This isn't the pipe's own parent if its path ends in a slash.
+  pipes: system.Setting = "{pipe.setting()}.pipes"
+  folder = pipes.parent_folder()
+  if io.stat("{folder}")?.kind != :folder {
+    fail Mistake { message: "there's no folder {folder} to put the pipe in" }
+  }
+}
+
 fn serve(options: Options, template: cli.File, table: cli.File, pipe: cli.File) -> u8 {
   // Serving starts from the marks that were loaded.
   claim before server.serve(_, start, _) {
@@ -145,6 +155,7 @@ fn serve(options: Options, template: cli.File, table: cli.File, pipe: cli.File) 
     }
   }
 
+  check_pipe_folder(pipe)
   file = ProgressFile.open(options.progress_path(table))
   var saved = file.load()
   mailing = options.read_mailing(template, table, saved)
