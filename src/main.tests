@@ -252,6 +252,18 @@ test "a mistyped folder for the pipe is named, and isn't made" with scenarios {
   })
 }
 
+test "a mistyped table is given as the reason, and leaves no lock file" with scenarios {
+  (command, message) = each(
+    ("confirm typo.csv 1", "the progress file typo.csv.progress doesn't exist"),
+    ("resend typo.csv 1", "the progress file typo.csv.progress doesn't exist"),
+    ("serve t typo.csv p", "typo.csv: no such file or folder"),
+  )
+  after_a_crash(() => {
+    expect run_command(command) == mistake(message)
+    expect read_file("typo.csv.progress.lock") is none
+  })
+}
+
 test "looking at a mailing that hasn't begun leaves nothing behind" with scenarios {
   after_a_crash(() => {
     expect run_command("status t typo") == mistake("typo: no such file or folder")
