@@ -13,6 +13,7 @@ TOP = os.getcwd()
 # A mailing that hasn't begun, one with a letter still in line, and one with none.
 MARKS = [None, '{"1":"uncertain"}', '{"1":"uncertain","2":"handed_over"}']
 NOT_FOLDERS = ["no", "no/such", "folder/no", "no/../folder", "template", "dangling"]
+NOT_FILES = ["typo", "no/such", "template/no", "dangling"]
 wrong = []
 
 
@@ -59,6 +60,30 @@ def test_a_pipe_can_be_in_any_folder_that_exists():
         set_up(MARKS[-1])
         code, _, errors = run(f"serve template table {folder}/letters")
         assert code == 3, (folder, code, errors)
+
+
+def test_an_input_that_cannot_be_read_is_refused_and_changes_nothing():
+    commands = ["serve {} {} letters", "serve {} {} letters --progress table.progress"]
+    for marks, command, typo in itertools.product(MARKS, commands, [*NOT_FILES, "folder"]):
+        expect_refusal(marks, command.format("template", typo), named=typo)
+        expect_refusal(marks, command.format(typo, "table"), named=typo)
+
+
+def test_a_decision_with_no_progress_file_is_refused_and_changes_nothing():
+    for decision in ["confirm", "resend"]:
+        expect_refusal(None, f"{decision} table 1", named="table.progress")
+        for marks, typo in itertools.product(MARKS, NOT_FILES):
+            expect_refusal(marks, f"{decision} {typo} 1", named=f"{typo}.progress")
+            expect_refusal(marks, f"{decision} table 1 --progress {typo}", named=typo)
+
+
+def test_a_look_with_no_progress_file_changes_nothing():
+    for look, typo in itertools.product(["status template table", "show template table 1"], NOT_FILES):
+        set_up(None)
+        before = on_disk()
+        run(f"{look} --progress {typo}")
+        if on_disk() != before:
+            wrong.append(f"{look} --progress {typo}: left {on_disk().keys() - before.keys()}")
 
 
 for name, test in list(globals().items()):
