@@ -30,4 +30,5 @@
 - After SIGINT, SIGTERM or SIGHUP, the current reader has 3 seconds to finish. If it doesn't, its letter is uncertain.
 - Only the server's user can read the pipe. Its private names are in the folder PIPE.pipes, so the server has to be able to write beside the path. It removes any pipe that it finds in that folder.
 - A pipe of that user's that's already at the path is taken over, along with any reader that's waiting on it, if it's empty and has no other name. A pipe that's removed is put back. Anything else at the path is left alone, and stops the server.
+- `confirm` and `resend` need a progress file. Without one they name it, exit with 2 and make no file. Nor does `serve` make any if it can't read the template or the table, or the pipe has no folder.
 - One server at a time can use a path or a progress file, even by a symbolic link to that file.

@@ -70,23 +70,29 @@ fn id_column(chosen: Text?, progress: Progress) -> Text? {
   saved
 }
 
-fn read_input(file: cli.File) -> Text {
-  io.read_text(file.path()) catch e { fail Mistake { message: e.unquoted() } }
+data Input { file: cli.File, text: Text }
+data Inputs { table: Input, template: Input }
+
+fn read_input(file: cli.File) -> Input {
+  text = io.read_text(file.path()) catch e { fail Mistake { message: e.unquoted() } }
+  Input { file, text }
 }
 
-fn read_table(file: cli.File, ids: Text?) -> Table {
-  source = read_input(file)
-  Table.parse(source, ids) catch e { fail Mistake { message: "{file}: {e}" } }
+fn read_inputs(template: cli.File, table: cli.File) -> Inputs {
+  Inputs { table: read_input(table), template: read_input(template) }
 }
 
-fn read_template(file: cli.File, table: Table) -> Template {
-  source = read_input(file)
-  Template.parse(source, table.columns) catch e { fail Mistake { message: "{file}: {e}" } }
+fn parse_table(input: Input, ids: Text?) -> Table {
+  Table.parse(input.text, ids) catch e { fail Mistake { message: "{input.file}: {e}" } }
 }
 
-fn Options.read_mailing(self, template: cli.File, table: cli.File, saved: Progress) -> Mailing {
-  rows = read_table(table, id_column(@id, saved))
-  Mailing { template: read_template(template, rows), table: rows }
+fn parse_template(input: Input, columns: [Text]) -> Template {
+  Template.parse(input.text, columns) catch e { fail Mistake { message: "{input.file}: {e}" } }
+}
+
+fn Options.parse_mailing(self, inputs: Inputs, saved: Progress) -> Mailing {
+  table = parse_table(inputs.table, id_column(@id, saved))
+  Mailing { template: parse_template(inputs.template, table.columns), table }
 }
 
 // A changed id looks just like a removed row, and its letter would go out again.
@@ -137,7 +143,7 @@ fn serve(options: Options, template: cli.File, table: cli.File, pipe: cli.File) 
   claim before ProgressFile.save(_, _) {
     options.rows_removed
       or (last ProgressFile.load returned loaded
-        and last Options.read_mailing returned mailing
+        and last Options.parse_mailing returned mailing
         and every id, _ in loaded.marks { mailing.table.has_id(id) })
   }
 
@@ -155,10 +161,13 @@ fn serve(options: Options, template: cli.File, table: cli.File, pipe: cli.File) 
     }
   }
 
+  // These come first, since opening the progress file leaves a lock file beside it.
+  inputs = read_inputs(template, table)
   check_pipe_folder(pipe)
+
   file = ProgressFile.open(options.progress_path(table))
   var saved = file.load()
-  mailing = options.read_mailing(template, table, saved)
+  mailing = options.parse_mailing(inputs, saved)
   if not options.rows_removed { check_recorded_ids(table, mailing, saved) }
   saved.id_column = mailing.table.id_column
 
@@ -196,14 +205,15 @@ fn status(options: Options, template: cli.File, table: cli.File) -> u8 {
   }
 
   saved = progress.look_at(options.progress_path(table))
-  _ = report.print(options.read_mailing(template, table, saved), saved)
+  _ = report.print(options.parse_mailing(read_inputs(template, table), saved), saved)
   0
 }
 
 fn show(options: Options, template: cli.File, table: cli.File, id: Str) -> u8 {
   claim never uses ProgressFile.save
 
-  mailing = options.read_mailing(template, table, progress.look_at(options.progress_path(table)))
+  saved = progress.look_at(options.progress_path(table))
+  mailing = options.parse_mailing(read_inputs(template, table), saved)
   recipient = mailing.table.find(id) else fail Mistake { message: "{table} has no id \"{id}\"" }
   if mailing.table.problem_with(recipient, mailing.template) is some(problem) {
     fail Mistake { message: "{table}: line {recipient.line} has {problem}" }
@@ -223,7 +233,12 @@ fn decide(options: Options, table: cli.File, id: Str, decision: Decision) -> u8 
       and written.id_column == loaded.id_column
   }
 
-  file = ProgressFile.open(options.progress_path(table))
+  path = options.progress_path(table)
+  if not progress.exists(path) {
+    fail Mistake { message: "the progress file {path} doesn't exist" }
+  }
+
+  file = ProgressFile.open(path)
   var saved = file.load()
   if not saved.decide(id, decision) {
     fail Mistake { message: "no letter with the id \"{id}\" is uncertain" }

@@ -159,6 +159,9 @@ pub fn ProgressFile.save(self, progress: Progress) {
   io.save(@path, json.pretty(json.encode(progress)) + "\n")
 }
 
+// A link that leads nowhere is no progress file.
+pub fn exists(path: Path) -> Bool { io.stat(path) is not none }
+
 // Reads the file even if a server is running, in which case an offer is still open and isn't
 // uncertain.
 pub fn look_at(path: Path) -> Progress {
@@ -167,7 +170,7 @@ pub fn look_at(path: Path) -> Progress {
   }
 
   // Don't leave a lock file beside a mistyped name.
-  if not io.exists(path) { return Progress.new() }
+  if not exists(path) { return Progress.new() }
 
   lock_file = lock_path(path)
   _lock = io.lock(lock_file, 0s, shared: true) catch io.Error { reason: :busy, .. } {
