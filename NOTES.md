@@ -1,12 +1,7 @@
 # Notes
 
 ## Open questions
-- **What if a reader stalls for good?** It keeps its turn, and the clerk is told after 10 seconds. A pipe can't report an error to its reader, so cutting one off would give it half a letter and a clean end of file, and it would print that.
-- **Should a stop cut off a large letter?** It does. If the server dies or stops during a letter that's larger than a pipe holds (usually 64 KB), its reader may get just the beginning, and then an end of file. That letter is uncertain. A stop could wait for the reader instead, but then a stalled one would keep the server up.
-- **What if a reader quits with the whole letter in its buffer?** It counts as handed over, since it was drained. So after `head -n 1`, or a script that fails at its first line, a short letter is never printed and nobody is told. Holding back the last byte would catch those, but a reader that reads only once would then never get a whole letter.
-- **What if two readers don't take turns?** One that comes while another is reading waits for a pipe of its own. But two that open the path between two looks by the server are on the same pipe, and may split one letter, which counts as handed over. Looks are usually up to 20 ms apart, but there are none during a save, or while the server is down after a crash. The spec says that readers take turns, so this is left.
-- **What if another program writes to the path?** Its bytes reach the reader along with a letter, as after `show ... > PIPE`. The server only looks for such bytes when it starts. To keep writers out, the pipe would have to be read-only, and the server would need another way to find its readers.
-- **What makes it the same mailing?** The progress file, which by default goes by the table's name as it's typed. A renamed table, or a link to it, starts again from the top unless `--progress` is given. The server could ask for a flag before it begins a new mailing.
+None.
 
 ## Rules that must always hold
 1. No reader gets scraps of someone else's letter. What it reads is one letter, from the top.
@@ -27,7 +22,10 @@
 - The template and the table are read once, at the start. Editing them later doesn't resend a letter that was handed over, and an uncertain one is still listed if its row is removed.
 - A recipient is known between runs by its id, exactly as it's written, and not by its row's position. So rows can be mended, added and sorted.
 - Once a letter has been recorded, the mailing keeps its id column, wherever that column moves. It's known by its name, so it can be unnamed only if every other column has a name.
-- After SIGINT, SIGTERM or SIGHUP, the current reader has 3 seconds to finish. If it doesn't, its letter is uncertain.
+- A stalled reader keeps its turn, however long it takes. The clerk is told after 10 seconds.
+- A letter that's drained into a reader's buffer is handed over, whatever the reader then does with it.
+- After SIGINT, SIGTERM or SIGHUP, the current reader has 3 seconds to finish. If it doesn't, its letter is uncertain. Under `nohup`, SIGHUP stays ignored.
+- A stop or a crash may cut off a letter that's larger than a pipe holds (usually 64 KB). Its reader gets the beginning and then an end of file, and the letter is uncertain.
 - Only the server's user can read the pipe. Its private names are in the folder PIPE.pipes, so the server has to be able to write beside the path. It removes any pipe that it finds in that folder.
 - A pipe of that user's that's already at the path is taken over, along with any reader that's waiting on it, if it's empty and has no other name. A pipe that's removed is put back. Anything else at the path is left alone, and stops the server.
 - `confirm` and `resend` need a progress file. Without one they name it, exit with 2 and make no file. Nor does `serve` make any if it can't read the template or the table, or the pipe has no folder.

@@ -51,6 +51,14 @@ test "the place is kept when rows and columns are mended, moved and removed" wit
   })
 }
 
+test "a table under another name is a new mailing, unless it's given the old place" with scenarios {
+  after_a_crash(() => {
+    write_file("copy", members)
+    expect run_command("status t copy").stdout.contains("0 handed over, 3 in line, 0 uncertain")
+    expect run_command("status t copy --progress m.progress") == run_command("status t m")
+  })
+}
+
 test "ids that a spreadsheet has changed don't get their letters again" with scenarios {
   after_a_crash(() => {
     saved = `{"id_column": "account", "marks": {"007": "handed_over", "009": "handed_over"}}`
