@@ -78,7 +78,8 @@ def test_a_decision_with_no_progress_file_is_refused_and_changes_nothing():
 
 
 def test_a_look_with_no_progress_file_changes_nothing():
-    for look, typo in itertools.product(["status template table", "show template table 1"], NOT_FILES):
+    looks = ["status template table", "show template table 1"]
+    for look, typo in itertools.product(looks, NOT_FILES):
         set_up(None)
         before = on_disk()
         run(f"{look} --progress {typo}")
