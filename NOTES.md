@@ -7,11 +7,12 @@ None.
 1. No reader gets scraps of someone else's letter. What it reads is one letter, from the top.
 2. A letter counts as handed over only after all of it has been drained from the pipe.
 3. A letter that its reader left unread stays first in line, and is offered again.
-4. A letter that was handed over is never offered again, in this run or a later one.
+4. A letter that was handed over goes out again only if the clerk asked for a reprint, and one request never yields more than one handover, through any restarts.
 5. A letter that a crash left uncertain is shown to the clerk, and is neither sent again nor counted until she decides.
 6. No letter goes out with a value missing. Its recipient is set aside with a reason, and the rest carry on.
 7. Unless the clerk gives `--rows-removed`, no letter is offered while a recorded id is missing from the table.
 8. No letter is filled from a row whose cells don't match the header in number, and such a row never affects another recipient.
+9. The history has exactly one entry for each handover, even after a crash, and no entry is ever changed, renumbered or lost.
 
 ## Other rules
 - Letters go out in the table's order. Readers that have to wait are served in the order that they came.
@@ -28,5 +29,13 @@ None.
 - A stop or a crash may cut off a letter that's larger than a pipe holds (usually 64 KB). Its reader gets the beginning and then an end of file, and the letter is uncertain.
 - Only the server's user can read the pipe. Its private names are in the folder PIPE.pipes, so the server has to be able to write beside the path. It removes any pipe that it finds in that folder.
 - A pipe of that user's that's already at the path is taken over, along with any reader that's waiting on it, if it's empty and has no other name. A pipe that's removed is put back. Anything else at the path is left alone, and stops the server.
-- `confirm` and `resend` need a progress file. Without one they name it, exit with 2 and make no file. Nor does `serve` make any if it can't read the template or the table, or the pipe has no folder.
+- `confirm`, `resend`, `history`, `reprint` and `cancel` need a progress file, and don't read the table. Without one they name it, exit with 2 and make no file. Nor does `serve` make any if it can't read the template or the table, or the pipe has no folder.
+- An entry is added to the history when a letter is drained or confirmed, and at no other time. In a progress file from before there was a history, each handed-over letter is a plain entry, in the file's order.
+- `history` changes nothing, and works while a server runs. `reprint` and `cancel` exit with 1 then, as `confirm` does.
+- `reprint` is all or nothing. It exits with 2 if a letter is uncertain or was never handed over, a number isn't in the history, `--from` is above `--to`, or it's given both ids and numbers, neither, or `--to` alone. A letter that's named twice, or already awaits a reprint, gets one more copy and is counted once.
+- A letter that awaits a reprint is filled from the template and the row as they are in the run that serves it. It counts as in line or set aside, and not as handed over. Like any letter, it's in no total while it's being read.
+- The report lists such letters after the uncertain ones and the one being read, and before those set aside, in the order of their latest entries.
+- A reprint whose reader leaves early is still awaited. One that's interrupted is uncertain, and `cancel` leaves it so. `confirm` then adds its entry, and `resend` makes it await a reprint again.
+- A letter that awaits a reprint is still recorded, so it keeps the id column, and rule 7 applies. Without a row it goes on waiting, is in no total, and doesn't cause exit 3.
+- `cancel` counts every awaited reprint as handed over again, even one that's set aside or has no row, and adds no entry.
 - One server at a time can use a path or a progress file, even by a symbolic link to that file.
