@@ -7,11 +7,16 @@ import json { Json }
 // one that a later run finds that way may or may not have been read.
 pub type Mark = offered | uncertain | handed_over
 
+// One handover. It's confirmed if the clerk vouched for it, and otherwise was seen to be drained.
+pub data Entry { id: Text, confirmed: Bool = false }
+
 pub type Progress {
   pub id_column: Text? = none,
-  pub readonly marks: Map<Text, Mark>,  // by recipient's id
+  pub readonly marks: Map<Text, Mark>,     // by recipient's id
+  pub readonly history: List<Entry> = [],  // oldest first
 }
   claim every method { keeps_handed_over(old @marks, @marks) }
+  claim every method { keeps_entries(old @history, @history) }
 
 pub Progress is Json { is_saved = true }
 
@@ -21,6 +26,11 @@ pub spec fn keeps_handed_over(was: Map<Text, Mark>, now: Map<Text, Mark>) -> Boo
   every id, mark in was {
     if mark == :handed_over { now.get(id) == :handed_over }
   }
+}
+
+// Every entry is still there, under the same number.
+pub spec fn keeps_entries(was: [Entry], now: [Entry]) -> Bool {
+  was.size <= now.size and now[..was.size] == was
 }
 
 // Only `id` has changed, and it now has `mark`.
@@ -37,6 +47,7 @@ pub fn Progress.ids_marked(self, wanted: Mark) -> List<Text> {
 pub fn Progress.offer(edit self, id: Str) {
   require not @marks.has(id)
   claim only_sets(old @marks, @marks, id, :offered)
+  claim @history == old @history
 
   @marks[id] = :offered
 }
@@ -51,13 +62,29 @@ pub table Outcome | mark: Mark? {
 pub fn Progress.settle(edit self, id: Str, outcome: Outcome) {
   require @marks.get(id) == :offered
   claim only_sets(old @marks, @marks, id, outcome.mark)
+  claim @history == if outcome == :drained { old @history + [Entry { id }] } else { old @history }
 
+  if outcome == :drained { @history.push(Entry { id }) }
   if outcome.mark is some(mark) { @marks[id] = mark } else { @marks.swap_remove(id) }
+}
+
+// A file from before there was a history has a plain entry for each handed-over letter, in order.
+spec fn upgraded(saved: Progress) -> Progress {
+  if not saved.history.is_empty() { return saved }
+  ids = saved.marks.keys().filter(id => saved.marks[id] == :handed_over)
+  Progress { ..saved, history: ids.map(id => Entry { id }) }
+}
+
+// Only such a file can have a handed-over letter and no entries.
+fn Progress.upgrade(edit self) {
+  claim identical(self, upgraded(old self))
+
+  if @history.is_empty() { @history = @ids_marked(:handed_over).map(id => Entry { id }) }
 }
 
 // Each unfinished offer has become uncertain, and nothing else has changed.
 spec fn is_recovered(was: Progress, now: Progress) -> Bool {
-  now.id_column == was.id_column and every id: Text {
+  now.id_column == was.id_column and now.history == was.history and every id: Text {
     now.marks.get(id) == if was.marks.get(id) == :offered { :uncertain } else { was.marks.get(id) }
   }
 }
@@ -86,11 +113,19 @@ pub fn Progress.decide(edit self, id: Str, decision: Decision) -> Bool {
     identical(self, old self)
   }
 
-  // Whatever the table says, a confirmed letter never goes out again, and one to resend does.
+  // Whatever the table says, a confirmed letter is out of line, and one to resend is back in it.
   claim if result and decision == :confirm { @marks.get(id) == :handed_over }
   claim if result and decision == :resend { not @marks.has(id) }
 
+  claim @history
+    == if result and decision == :confirm {
+      old @history + [Entry { id, confirmed: true }]
+    } else {
+      old @history
+    }
+
   if @marks.get(id) != :uncertain { return false }
+  if decision == :confirm { @history.push(Entry { id, confirmed: true }) }
   if decision.mark is some(mark) { @marks[id] = mark } else { @marks.swap_remove(id) }
   true
 }
@@ -133,7 +168,7 @@ pub fn ProgressFile.load(self) -> Progress {
 
   // Whatever was saved comes back, with its unfinished offer uncertain.
   claim every saved: Progress {
-    if has_read(saved) { succeeds and is_recovered(saved, result) }
+    if has_read(saved) { succeeds and is_recovered(upgraded(saved), result) }
   }
 
   // Only a missing file is a fresh start, and not one that's damaged or can't be read.
@@ -156,7 +191,8 @@ pub fn ProgressFile.save(self, progress: Progress) {
 
   claim if succeeds { io.save returned _ }
 
-  io.save(@path, json.pretty(json.encode(progress)) + "\n")
+  // It's all written twice for each letter, so indenting it would slow a long mailing.
+  io.save(@path, json.encode(progress) + "\n")
 }
 
 // A link that leads nowhere is no progress file.
@@ -166,7 +202,9 @@ pub fn exists(path: Path) -> Bool { io.stat(path) is not none }
 // uncertain.
 pub fn look_at(path: Path) -> Progress {
   claim every saved: Progress {
-    if has_read(saved) and io.lock never failed { succeeds and is_recovered(saved, result) }
+    if has_read(saved) and io.lock never failed {
+      succeeds and is_recovered(upgraded(saved), result)
+    }
   }
 
   // Don't leave a lock file beside a mistyped name.
@@ -187,5 +225,7 @@ fn lock_path(path: Path) -> Path { "{file_details.resolve_link(path)}.lock" }
 
 fn read_progress(path: Path) -> Progress {
   saved = io.read(path) catch io.Error { reason: :missing, .. } { return Progress.new() }
-  json.decode_saved<Progress>(saved) catch e { fail FileError.damaged(e) }
+  var progress = json.decode_saved<Progress>(saved) catch e { fail FileError.damaged(e) }
+  progress.upgrade()
+  progress
 }

@@ -18,6 +18,37 @@ test "the next run finds each outcome, and an offer with none is uncertain" {
   expect loaded.marks["interrupted"] == :uncertain and loaded.marks["crashed"] == :uncertain
 }
 
+test "only a letter that's drained or confirmed gets an entry" {
+  var progress = Progress.new()
+  for decision in Decision.all { progress.offer(decision.name) }
+  progress.recover()
+  for outcome in Outcome.all {
+    progress.offer(outcome.name)
+    progress.settle(outcome.name, outcome)
+  }
+
+  for decision in Decision.all { expect progress.decide(decision.name, decision) }
+  expect not progress.decide("confirm", :confirm)
+  ProgressFile.open("progress").save(progress)
+
+  expect ProgressFile.open("progress").load().history
+    == [Entry { id: "drained" }, Entry { id: "confirm", confirmed: true }]
+}
+
+test "an older file's handed-over letters become entries once, in its order" {
+  marks = `{"u":"uncertain","c":"handed_over","o":"offered","a":"handed_over"}`
+  Fs.files["progress"] = copy "\{\"id_column\":\"account\",\"marks\":{marks}}".bytes
+  file = ProgressFile.open("progress")
+  var progress = file.load()
+  expect progress.id_column == "account"
+  expect progress.history == [Entry { id: "c" }, Entry { id: "a" }]
+
+  // This reorders the marks.
+  expect progress.decide("u", :resend)
+  file.save(progress)
+  expect file.load().history == [Entry { id: "c" }, Entry { id: "a" }]
+}
+
 test "a missing file is a fresh start, and a damaged one isn't" {
   file = ProgressFile.open("progress")
   expect file.load() == Progress.new()
