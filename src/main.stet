@@ -45,6 +45,7 @@ type Command =
   | show(template: cli.File, table: cli.File, id: Text)  // print a letter, without counting it
   | confirm(table: cli.File, id: Text)  // count an uncertain letter as handed over
   | resend(table: cli.File, id: Text)  // put an uncertain letter back in line
+  | history(table: cli.File)  // list the handovers, oldest first
 
 Options is cli.Cli {
   id as "--id COLUMN", progress as "--progress FILE", command as "COMMAND"
@@ -55,6 +56,15 @@ data Mistake { message: Text }
 
 fn Options.progress_path(self, table: cli.File) -> Path {
   if @progress is some(file) { file.path() } else { "{table.path()}.progress" }
+}
+
+fn Options.existing_progress_path(self, table: cli.File) -> Path {
+  path = @progress_path(table)
+  if not progress.exists(path) {
+    fail Mistake { message: "the progress file {path} doesn't exist" }
+  }
+
+  path
 }
 
 // Marks only make sense with the ids that they were saved under.
@@ -233,18 +243,20 @@ fn decide(options: Options, table: cli.File, id: Str, decision: Decision) -> u8 
       and written.id_column == loaded.id_column
   }
 
-  path = options.progress_path(table)
-  if not progress.exists(path) {
-    fail Mistake { message: "the progress file {path} doesn't exist" }
-  }
-
-  file = ProgressFile.open(path)
+  file = ProgressFile.open(options.existing_progress_path(table))
   var saved = file.load()
   if not saved.decide(id, decision) {
     fail Mistake { message: "no letter with the id \"{id}\" is uncertain" }
   }
 
   file.save(saved)
+  0
+}
+
+fn history(options: Options, table: cli.File) -> u8 {
+  claim never uses files except [io.stat, io.read]
+
+  report.print_history(progress.read_history(options.existing_progress_path(table)))
   0
 }
 
@@ -264,6 +276,7 @@ fn run(options: Options) -> u8 {
     :show(template, table, id) => show(options, template, table, id)
     :confirm(table, id) => decide(options, table, id, :confirm)
     :resend(table, id) => decide(options, table, id, :resend)
+    :history(table) => history(options, table)
   }
 }
 

@@ -264,6 +264,7 @@ test "a mistyped table is given as the reason, and leaves no lock file" with sce
   (command, message) = each(
     ("confirm typo.csv 1", "the progress file typo.csv.progress doesn't exist"),
     ("resend typo.csv 1", "the progress file typo.csv.progress doesn't exist"),
+    ("history typo.csv", "the progress file typo.csv.progress doesn't exist"),
     ("serve t typo.csv p", "typo.csv: no such file or folder"),
   )
   after_a_crash(() => {
@@ -317,4 +318,37 @@ test "whatever fails, a decision is saved whole or not at all" with scenarios {
 
 test "of two decisions at once, only one is taken" with scenarios {
   after_a_crash(() => check_concurrent("confirm m 2", "resend m 2", busy: ["is using"]))
+}
+
+test "the history numbers the entries and each letter's copies, and needs no table" with scenarios {
+  after_a_crash(() => {
+    entries = `{"id":"103"},{"id":"102","confirmed":true},{"id":"103"},`
+      + `{"id":"102","confirmed":true},{"id":"103"},{"id":"Lee, Zoë"},{"id":"a\nb"}`
+    write_file("other", `{"marks":{},"history":[` + entries + "]}")
+    expected = """
+      1: 103
+      2: 102, confirmed
+      3: 103, copy 2
+      4: 102, copy 2, confirmed
+      5: 103, copy 3
+      6: "Lee, Zoë"
+      7: "a\\x0ab"
+
+      """
+    expect run_command("history gone --progress other") == CommandResult { stdout: expected }
+  })
+}
+
+test "the history of an older file is shown, and the file is left as it was" with scenarios {
+  after_a_crash(() => {
+    expect run_command("history m") == CommandResult { stdout: "1: 1\n" }
+    expect read_file("m.progress") == crashed and read_file("m.progress.lock") is none
+
+    expect run_command("confirm m 2") == CommandResult {}
+    expect run_command("history m") == CommandResult { stdout: "1: 1\n2: 2, confirmed\n" }
+  })
+}
+
+test "whatever fails, a letter is confirmed along with its entry, or not at all" with scenarios {
+  after_a_crash(() => check_all_or_nothing("confirm m 2", reads: ["status t m", "history m"]))
 }

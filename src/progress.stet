@@ -220,6 +220,15 @@ pub fn look_at(path: Path) -> Progress {
   progress
 }
 
+// This needs no lock, since a save replaces the whole file at once, and an offer has no entry.
+pub fn read_history(path: Path) -> List<Entry> {
+  claim every saved: Progress {
+    if has_read(saved) { succeeds and result == upgraded(saved).history }
+  }
+
+  read_progress(path).history
+}
+
 // A save follows a link, so the lock is beside the file that the link leads to.
 fn lock_path(path: Path) -> Path { "{file_details.resolve_link(path)}.lock" }
 

@@ -1,6 +1,6 @@
 // Tells the clerk which letters need her, and how far the mailing has got.
 import ./mailing { Mailing }
-import ./progress { Progress }
+import ./progress { Entry, Progress }
 import ./recipients { Problem, Recipient }
 
 // Returns whether any letter is uncertain or set aside.
@@ -68,4 +68,18 @@ fn print_set_aside(recipient: Recipient, problem: Problem) {
 fn locate(mailing: Mailing, id: Str) -> LogLine {
   recipient = mailing.table.find(id) else return "no longer in the table"
   "line {recipient.line}"
+}
+
+pub fn print_history(history: [Entry]) {
+  claim Console.line.calls.size == history.size
+
+  var copies = Map<Text, Int>()
+  for at, entry in history {
+    copies.increment(entry.id)
+    count = copies[entry.id]
+    var line: LogLine = "{at + 1}: {entry.id}"
+    if count > 1 { line.add(", copy {count}") }
+    if entry.confirmed { line.add(", confirmed") }
+    Console.line(line)
+  }
 }
