@@ -31,12 +31,13 @@ pub fn Mailing.count_in_line(self, progress: Progress) -> Int {
   @table.recipients.count(recipient => @standing(recipient, progress) is :in_line)
 }
 
-// The ids that have a mark, but that no row has any more.
+// The ids that are recorded, but that no row has any more.
 pub fn Mailing.lost_ids(self, progress: Progress) -> List<Text> {
   claim every id: Text {
-    result.has(id) == (progress.marks.has(id) and not @table.has_id(id))
+    result.has(id) == (progress.is_recorded(id) and not @table.has_id(id))
   }
 
   present = Set.of(@table.recipients.map(recipient => recipient.id))
-  progress.marks.keys().filter(id => id == "" or not present.has(id))
+  recorded = progress.marks.keys() + progress.ids_to_reprint()
+  recorded.filter(id => id == "" or not present.has(id))
 }

@@ -67,9 +67,9 @@ fn Options.existing_progress_path(self, table: cli.File) -> Path {
   path
 }
 
-// Marks only make sense with the ids that they were saved under.
+// Records only make sense with the ids that they were saved under.
 fn id_column(chosen: Text?, progress: Progress) -> Text? {
-  if progress.marks.is_empty() { return chosen }
+  if progress.marks.is_empty() and progress.history.is_empty() { return chosen }
   saved = progress.id_column else return chosen
   if chosen is some(name) and name != saved {
     fail Mistake {
@@ -105,6 +105,11 @@ fn Options.parse_mailing(self, inputs: Inputs, saved: Progress) -> Mailing {
   Mailing { template: parse_template(inputs.template, table.columns), table }
 }
 
+spec fn has_recorded_ids(table: Table, saved: Progress) -> Bool {
+  (every id, _ in saved.marks { table.has_id(id) })
+    and every entry in saved.history { table.has_id(entry.id) }
+}
+
 // A changed id looks just like a removed row, and its letter would go out again.
 fn check_recorded_ids(table: cli.File, mailing: Mailing, saved: Progress) {
   lost = mailing.lost_ids(saved)
@@ -125,9 +130,11 @@ fn check_pipe_folder(pipe: cli.File) {
 }
 
 fn serve(options: Options, template: cli.File, table: cli.File, pipe: cli.File) -> u8 {
-  // Serving starts from the marks that were loaded.
+  // Serving starts from the marks and the history that were loaded.
   claim before server.serve(_, start, _) {
-    last ProgressFile.load returned loaded and identical(start.marks, loaded.marks)
+    last ProgressFile.load returned loaded
+      and identical(start.marks, loaded.marks)
+      and start.history == loaded.history
   }
 
   // The id column is saved before any letter, and a mailing that has begun keeps the saved one.
@@ -139,7 +146,7 @@ fn serve(options: Options, template: cli.File, table: cli.File, pipe: cli.File) 
 
   claim before server.serve(mailing, _, _) {
     last ProgressFile.load returned loaded
-      and (loaded.marks.is_empty()
+      and ((loaded.marks.is_empty() and loaded.history.is_empty())
         or loaded.id_column is none
         or loaded.id_column == mailing.table.id_column)
   }
@@ -147,14 +154,14 @@ fn serve(options: Options, template: cli.File, table: cli.File, pipe: cli.File) 
   // A recorded id that has no row may be someone's who is back in line under another. So no letter
   // goes out then, and nothing is saved, unless the clerk says that the row was removed.
   claim before server.serve(mailing, start, _) {
-    options.rows_removed or every id, _ in start.marks { mailing.table.has_id(id) }
+    options.rows_removed or has_recorded_ids(mailing.table, start)
   }
 
   claim before ProgressFile.save(_, _) {
     options.rows_removed
       or (last ProgressFile.load returned loaded
         and last Options.parse_mailing returned mailing
-        and every id, _ in loaded.marks { mailing.table.has_id(id) })
+        and has_recorded_ids(mailing.table, loaded))
   }
 
   // The clerk is told what needs her before any letter goes out.

@@ -352,3 +352,36 @@ test "the history of an older file is shown, and the file is left as it was" wit
 test "whatever fails, a letter is confirmed along with its entry, or not at all" with scenarios {
   after_a_crash(() => check_all_or_nothing("confirm m 2", reads: ["status t m", "history m"]))
 }
+
+test "reprints are listed by latest entry, and count as in line or set aside" with scenarios {
+  after_a_crash(() => {
+    entries = `{"id":"1"},{"id":"4"},{"id":"9"},{"id":"2"},{"id":"3"},{"id":"1"}`
+    write_file("m.progress", `{"marks":{"2":"offered"},"history":[` + entries + "]}")
+    expected = """
+      uncertain: 2 (line 3) may or may not have reached its reader
+        See it with `show`, and then `confirm` it if it was printed, or `resend` it.
+      to reprint: 4 (line 5)
+      to reprint: 9 (no longer in the table)
+      to reprint: 3 (line 4)
+      to reprint: 1 (line 2)
+      set aside: 3 (line 4) has no value for name, due
+      set aside: "" (line 6) has no value for account
+      0 handed over, 2 in line, 1 uncertain, 2 set aside
+
+      """
+    expect run_command("status t m") == CommandResult { stdout: expected }
+  })
+}
+
+test "with every letter back in line, the mailing keeps its ids and their column" with scenarios {
+  after_a_crash(() => {
+    saved = `{"id_column":"account","marks":{},"history":[{"id":"007"},{"id":"007"}]}`
+    write_file("m.progress", saved)
+    expect run_command("serve t m p --id name --rows-removed")
+      == mistake(`this mailing began with the ids in "account", so it has to keep them`)
+    expect run_command("serve t m p") == mistake(
+      `m has no row for 1 recorded id, such as "007". Restore the ids, or give --rows-removed`
+    )
+    expect read_file("m.progress") == saved
+  })
+}

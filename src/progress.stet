@@ -3,8 +3,9 @@ import file_details
 import io
 import json { Json }
 
-// A letter with no mark is in line. It's marked as offered before its first byte is written, so
-// one that a later run finds that way may or may not have been read.
+// A letter with no mark is in line, and if it's in the history, that's for a reprint. It's marked
+// as offered before its first byte is written, so one that a later run finds that way may or may
+// not have been read.
 pub type Mark = offered | uncertain | handed_over
 
 // One handover. It's confirmed if the clerk vouched for it, and otherwise was seen to be drained.
@@ -42,6 +43,26 @@ pub fn Progress.ids_marked(self, wanted: Mark) -> List<Text> {
   claim every id: Text { result.has(id) == (@marks.get(id) == wanted) }
 
   @marks.keys().filter(id => @marks[id] == wanted)
+}
+
+pub spec fn Progress.has_entry(self, id: Str) -> Bool {
+  any entry in @history { entry.id == id }
+}
+
+pub spec fn Progress.is_recorded(self, id: Str) -> Bool { @marks.has(id) or @has_entry(id) }
+
+pub spec fn Progress.awaits_reprint(self, id: Str) -> Bool { @has_entry(id) and not @marks.has(id) }
+
+// In the order of each letter's latest entry.
+pub fn Progress.ids_to_reprint(self) -> List<Text> {
+  claim every id: Text { result.has(id) == @awaits_reprint(id) }
+
+  var ids = Set<Text>()
+  for entry in reverse @history {
+    if not @marks.has(entry.id) { _ = ids.add(entry.id) }
+  }
+
+  ids.keys().reversed()
 }
 
 pub fn Progress.offer(edit self, id: Str) {
@@ -173,7 +194,7 @@ pub fn ProgressFile.load(self) -> Progress {
 
   // Only a missing file is a fresh start, and not one that's damaged or can't be read.
   claim if succeeds {
-    (io.read failed io.Error { reason: :missing, .. } and result.marks.is_empty())
+    (io.read failed io.Error { reason: :missing, .. } and result == Progress.new())
       or any saved: Progress { has_read(saved) }
   }
 

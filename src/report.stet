@@ -12,6 +12,13 @@ pub fn print(mailing: Mailing, progress: Progress) -> Bool {
 
   claim before print_uncertain(_, id) { progress.marks.get(id) == :uncertain }
 
+  // So is every letter that awaits a reprint.
+  claim every id: Text {
+    if progress.awaits_reprint(id) { print_to_reprint(id: id) called }
+  }
+
+  claim before print_to_reprint(id, _) { progress.awaits_reprint(id) }
+
   // So is every recipient who's set aside, with the reason.
   claim every recipient in mailing.table.recipients {
     if mailing.is_set_aside(recipient, progress) { print_set_aside(recipient: recipient) called }
@@ -34,6 +41,13 @@ pub fn print(mailing: Mailing, progress: Progress) -> Bool {
 
   for id in progress.ids_marked(:offered) {
     Console.line("being read: {id} ({locate(mailing, id)})")
+  }
+
+  to_reprint = progress.ids_to_reprint()
+  if not to_reprint.is_empty() {
+    // A whole mailing may be back in line, which is too many to search the table for.
+    lines = Map.of(mailing.table.recipients, recipient => (recipient.id, recipient.line))
+    for id in to_reprint { print_to_reprint(id, lines.get(id)) }
   }
 
   var set_aside = 0
@@ -59,15 +73,23 @@ fn print_uncertain(mailing: Mailing, id: Str) {
   Console.line("uncertain: {id} ({locate(mailing, id)}) may or may not have reached its reader")
 }
 
+fn print_to_reprint(id: Str, line: Size?) {
+  claim Console.line called
+
+  Console.line("to reprint: {id} ({describe_line(line)})")
+}
+
 fn print_set_aside(recipient: Recipient, problem: Problem) {
   claim Console.line called
 
   Console.line("set aside: {recipient.id} (line {recipient.line}) has {problem}")
 }
 
-fn locate(mailing: Mailing, id: Str) -> LogLine {
-  recipient = mailing.table.find(id) else return "no longer in the table"
-  "line {recipient.line}"
+fn locate(mailing: Mailing, id: Str) -> LogLine { describe_line(mailing.table.find(id)?.line) }
+
+fn describe_line(line: Size?) -> LogLine {
+  number = line else return "no longer in the table"
+  "line {number}"
 }
 
 pub fn print_history(history: [Entry]) {
