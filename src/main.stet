@@ -12,7 +12,7 @@ import ./lobby { Lobby }
 import ./mailing { Mailing }
 import ./named_pipes { NamedPipes }
 import ./pipes { Pipes }
-import ./progress { Decision, Progress, ProgressFile, only_sets }
+import ./progress { Decision, Progress, ProgressFile, only_puts_back, only_sets }
 import ./recipients { Table }
 import ./report
 import ./server
@@ -31,6 +31,9 @@ claim never uses server.serve except [serve]
 // Only the clerk settles an uncertain letter.
 claim never uses Progress.decide except [decide]
 
+// Or puts a handed-over one back in line.
+claim never uses Progress.reprint except [reprint]
+
 // Serves the next personalized letter each time someone reads a named pipe.
 data Options {
   id: Text?,            // the column that tells recipients apart, if it isn't the first
@@ -46,10 +49,15 @@ type Command =
   | confirm(table: cli.File, id: Text)  // count an uncertain letter as handed over
   | resend(table: cli.File, id: Text)  // put an uncertain letter back in line
   | history(table: cli.File)  // list the handovers, oldest first
+  | reprint(table: cli.File, Selection)  // put handed-over letters back in line
+
+data Selection { ids: List<Text> } where not ids.is_empty(), "give some ids"
 
 Options is cli.Cli {
   id as "--id COLUMN", progress as "--progress FILE", command as "COMMAND"
 }
+
+Selection is cli.Cli { ids as "ID" }
 
 // A mistake that the clerk can mend.
 data Mistake { message: Text }
@@ -267,6 +275,32 @@ fn history(options: Options, table: cli.File) -> u8 {
   0
 }
 
+fn reprint(options: Options, table: cli.File, selection: Selection) -> u8 {
+  // It saves just the letters that were asked for, and only if all of them can be reprinted.
+  claim before ProgressFile.save(_, written) {
+    last ProgressFile.load returned loaded
+      and only_puts_back(loaded, written, selection.ids)
+      and every id in selection.ids { loaded.can_reprint(id) }
+  }
+
+  claim if succeeds { ProgressFile.save returned _ }
+
+  file = ProgressFile.open(options.existing_progress_path(table))
+  var saved = file.load()
+  count = saved.reprint(selection.ids) catch refusal {
+    message = match refusal {
+      :uncertain(id) => "the letter with the id \"{id}\" is uncertain, so confirm or resend it"
+      :never_handed_over(id) => "no letter with the id \"{id}\" has been handed over"
+    }
+
+    fail Mistake { message }
+  }
+
+  file.save(saved)
+  Console.line("{count} put back in line")
+  0
+}
+
 fn run(options: Options) -> u8 {
   // No letter is confirmed or resent unless that's what the clerk asked for.
   claim before decide(_, _, id, decision) {
@@ -277,6 +311,11 @@ fn run(options: Options) -> u8 {
     }
   }
 
+  // Nor is one reprinted.
+  claim before reprint(_, _, selection) {
+    options.command is :reprint(_, asked) and selection == asked
+  }
+
   match options.command {
     :serve(template, table, pipe) => serve(options, template, table, pipe)
     :status(template, table) => status(options, template, table)
@@ -284,6 +323,7 @@ fn run(options: Options) -> u8 {
     :confirm(table, id) => decide(options, table, id, :confirm)
     :resend(table, id) => decide(options, table, id, :resend)
     :history(table) => history(options, table)
+    :reprint(table, selection) => reprint(options, table, selection)
   }
 }
 

@@ -265,6 +265,7 @@ test "a mistyped table is given as the reason, and leaves no lock file" with sce
     ("confirm typo.csv 1", "the progress file typo.csv.progress doesn't exist"),
     ("resend typo.csv 1", "the progress file typo.csv.progress doesn't exist"),
     ("history typo.csv", "the progress file typo.csv.progress doesn't exist"),
+    ("reprint typo.csv 1", "the progress file typo.csv.progress doesn't exist"),
     ("serve t typo.csv p", "typo.csv: no such file or folder"),
   )
   after_a_crash(() => {
@@ -384,4 +385,50 @@ test "with every letter back in line, the mailing keeps its ids and their column
     )
     expect read_file("m.progress") == saved
   })
+}
+
+fn prints(text: Str) -> CommandResult { CommandResult { stdout: "{text}\n" } }
+
+// The program saved this before it kept a history.
+const jammed = `{"id_column": "account", "marks": `
+  + `{"103": "handed_over", "101": "handed_over", "102": "offered", "104": "handed_over"}}`
+
+fn after_a_jam(scene: fn()) {
+  files: List<(Str, [u8])> = [
+    ("t", "Dear \{\{name}}, renew by \{\{due}}.\n"),
+    ("m", "account,name,due\n101,Ann,1 May\n102,Bo,2 May\n103,Cy,3 May\n104,Di,\n105,Ed,5 May\n"),
+    ("m.progress", jammed),
+  ]
+  scenarios.run(main, autostart: false, files: files, scene)
+}
+
+test "a letter that's named twice, or awaits a reprint already, is counted once" with scenarios {
+  after_a_jam(() => {
+    expect run_command("reprint m 103 103") == prints("1 put back in line")
+    expect run_command("reprint gone 101 103 --progress m.progress") == prints("1 put back in line")
+    expect run_command("reprint m 101") == prints("0 put back in line")
+    expect run_command("status t m").stdout.contains("1 handed over, 3 in line, 1 uncertain")
+    expect run_command("history m") == prints("1: 103\n2: 101\n3: 104")
+  })
+}
+
+test "a reprint that's refused says why, and changes nothing" with scenarios {
+  (letters, message) = each(
+    ("101 102", `the letter with the id "102" is uncertain, so confirm or resend it`),
+    ("101 105", `no letter with the id "105" has been handed over`),
+    ("-- -x 101", `no letter with the id "-x" has been handed over`),
+  )
+  after_a_jam(() => {
+    expect run_command("reprint m {letters}") == mistake(message)
+    expect read_file("m.progress") == jammed
+  })
+}
+
+test "whatever fails, all of the letters are put back in line or none is" with scenarios {
+  after_a_jam(() => check_all_or_nothing("reprint m 101 103", reads: ["status t m", "history m"]))
+}
+
+test "a reprint and another change at once lose nothing" with scenarios {
+  other = each("confirm m 102", "reprint m 103 104")
+  after_a_jam(() => check_concurrent("reprint m 101 103", other, busy: ["is using"]))
 }

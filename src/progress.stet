@@ -16,7 +16,7 @@ pub type Progress {
   pub readonly marks: Map<Text, Mark>,     // by recipient's id
   pub readonly history: List<Entry> = [],  // oldest first
 }
-  claim every method { keeps_handed_over(old @marks, @marks) }
+  claim every method except [reprint] { keeps_handed_over(old @marks, @marks) }
   claim every method { keeps_entries(old @history, @history) }
 
 pub Progress is Json { is_saved = true }
@@ -149,6 +149,37 @@ pub fn Progress.decide(edit self, id: Str, decision: Decision) -> Bool {
   if decision == :confirm { @history.push(Entry { id, confirmed: true }) }
   if decision.mark is some(mark) { @marks[id] = mark } else { @marks.swap_remove(id) }
   true
+}
+
+// Why a letter can't be reprinted.
+pub type Refusal = uncertain(id: Text) | never_handed_over(id: Text)
+
+pub spec fn Progress.can_reprint(self, id: Str) -> Bool {
+  @has_entry(id) and @marks.get(id) is none | some(:handed_over)
+}
+
+// Each of `ids` awaits a reprint, and nothing else has changed.
+pub spec fn only_puts_back(was: Progress, now: Progress, ids: [Text]) -> Bool {
+  now.id_column == was.id_column and now.history == was.history and every id: Text {
+    if ids.has(id) { now.awaits_reprint(id) } else { now.marks.get(id) == was.marks.get(id) }
+  }
+}
+
+// Puts all of these letters back in line, or none. Returns how many weren't there already.
+pub fn Progress.reprint(edit self, ids: [Text]) -> Int {
+  claim succeeds == every id in ids { (old self).can_reprint(id) }
+  claim if succeeds { only_puts_back(old self, self, ids) } else { identical(self, old self) }
+
+  entered = Set.of(@history.map(entry => entry.id))
+  for id in ids {
+    if @marks.get(id) is some(:offered | :uncertain) { fail Refusal.uncertain(id) }
+    if not entered.has(id) { fail Refusal.never_handed_over(id) }
+  }
+
+  wanted = Set.of(ids)
+  marked = @marks.size
+  @marks.retain((id, _) => not wanted.has(id))
+  marked - @marks.size
 }
 
 // The right to change a progress file, which one process has at a time.
