@@ -12,7 +12,7 @@ import ./lobby { Lobby }
 import ./mailing { Mailing }
 import ./named_pipes { NamedPipes }
 import ./pipes { Pipes }
-import ./progress { Decision, Progress, ProgressFile, only_puts_back, only_sets }
+import ./progress { Decision, Entry, Progress, ProgressFile, only_puts_back, only_sets }
 import ./recipients { Table }
 import ./report
 import ./server
@@ -51,13 +51,19 @@ type Command =
   | history(table: cli.File)  // list the handovers, oldest first
   | reprint(table: cli.File, Selection)  // put handed-over letters back in line
 
-data Selection { ids: List<Text> } where not ids.is_empty(), "give some ids"
+data Selection {
+  ids: List<Text>,
+  from: Int?,  // in place of ids, the first entry of the history to reprint
+  to: Int?,    // the last entry to reprint, if it isn't the latest
+}
+  where to is none or from is not none, "--to needs --from",
+    ids.is_empty() != (from is none), "give either ids or --from, but not both"
 
 Options is cli.Cli {
   id as "--id COLUMN", progress as "--progress FILE", command as "COMMAND"
 }
 
-Selection is cli.Cli { ids as "ID" }
+Selection is cli.Cli { ids as "ID", from as "--from N", to as "--to M" }
 
 // A mistake that the clerk can mend.
 data Mistake { message: Text }
@@ -275,19 +281,51 @@ fn history(options: Options, table: cli.File) -> u8 {
   0
 }
 
+fn Selection.ids_in(self, entries: [Entry]) -> List<Text> {
+  claim match @from {
+    none => succeeds and result == @ids
+    some(first) => {
+      last = @to else entries.size
+      succeeds == (1 <= first <= last <= entries.size)
+        and if succeeds {
+          result.size == last - first + 1
+            and every at, id in result { id == entries[first + at - 1].id }
+        }
+    }
+  }
+
+  first = @from else return @ids
+  last = @to else entries.size
+  for number in [first, last] {
+    if number < 1 or number > entries.size {
+      fail Mistake { message: "the history has no entry {number}" }
+    }
+  }
+
+  if first > last {
+    fail Mistake { message: "--from {first} is above --to {last}" }
+  }
+
+  entries[first - 1..last].map(entry => entry.id)
+}
+
 fn reprint(options: Options, table: cli.File, selection: Selection) -> u8 {
   // It saves just the letters that were asked for, and only if all of them can be reprinted.
   claim before ProgressFile.save(_, written) {
     last ProgressFile.load returned loaded
-      and only_puts_back(loaded, written, selection.ids)
-      and every id in selection.ids { loaded.can_reprint(id) }
+      and last Selection.ids_in(asked, entries) returned ids
+      and asked == selection
+      and entries == loaded.history
+      and only_puts_back(loaded, written, ids)
+      and every id in ids { loaded.can_reprint(id) }
   }
 
   claim if succeeds { ProgressFile.save returned _ }
 
   file = ProgressFile.open(options.existing_progress_path(table))
   var saved = file.load()
-  count = saved.reprint(selection.ids) catch refusal {
+  ids = selection.ids_in(saved.history)
+  count = saved.reprint(ids) catch refusal {
     message = match refusal {
       :uncertain(id) => "the letter with the id \"{id}\" is uncertain, so confirm or resend it"
       :never_handed_over(id) => "no letter with the id \"{id}\" has been handed over"

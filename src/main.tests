@@ -417,10 +417,41 @@ test "a reprint that's refused says why, and changes nothing" with scenarios {
     ("101 102", `the letter with the id "102" is uncertain, so confirm or resend it`),
     ("101 105", `no letter with the id "105" has been handed over`),
     ("-- -x 101", `no letter with the id "-x" has been handed over`),
+    ("--from 0", "the history has no entry 0"),
+    ("--from -1 --to 2", "the history has no entry -1"),
+    ("--from 4", "the history has no entry 4"),
+    ("--from 1 --to 4", "the history has no entry 4"),
+    ("--from 3 --to 2", "--from 3 is above --to 2"),
   )
   after_a_jam(() => {
     expect run_command("reprint m {letters}") == mistake(message)
     expect read_file("m.progress") == jammed
+  })
+}
+
+test "a reprint takes ids or numbers, and not both" with scenarios {
+  (letters, message) = each(
+    ("", "either ids or --from"),
+    (" 101 --from 1", "either ids or --from"),
+    (" 101 --to 1", "--to needs --from"),
+    (" --to 1", "--to needs --from"),
+  )
+  after_a_jam(() => {
+    ended = run_command("reprint m{letters}")
+    expect ended.exit_code == 2 and ended.stdout == "" and ended.stderr.contains(message)
+    expect read_file("m.progress") == jammed and read_file("m.progress.lock") is none
+  })
+}
+
+test "a range includes both of its ends, or runs to the last entry" with scenarios {
+  (range, count, listing) = each(
+    ("--from 2 --to 2", 1, "to reprint: 101 (line 2)\n"),
+    ("--from 1 --to 2", 2, "to reprint: 103 (line 4)\nto reprint: 101 (line 2)\n"),
+    ("--from 2", 2, "to reprint: 101 (line 2)\nto reprint: 104 (line 5)\n"),
+  )
+  after_a_jam(() => {
+    expect run_command("reprint m {range}") == prints("{count} put back in line")
+    expect run_command("status t m").stdout.contains("it.\n{listing}")
   })
 }
 
