@@ -12,7 +12,9 @@ import ./lobby { Lobby }
 import ./mailing { Mailing }
 import ./named_pipes { NamedPipes }
 import ./pipes { Pipes }
-import ./progress { Decision, Entry, Progress, ProgressFile, only_puts_back, only_sets }
+import ./progress {
+  Decision, Entry, Progress, ProgressFile, only_cancels, only_puts_back, only_sets,
+}
 import ./recipients { Table }
 import ./report
 import ./server
@@ -31,8 +33,9 @@ claim never uses server.serve except [serve]
 // Only the clerk settles an uncertain letter.
 claim never uses Progress.decide except [decide]
 
-// Or puts a handed-over one back in line.
+// Or puts a handed-over one back in line, or takes it out again.
 claim never uses Progress.reprint except [reprint]
+claim never uses Progress.cancel_reprints except [cancel]
 
 // Serves the next personalized letter each time someone reads a named pipe.
 data Options {
@@ -50,6 +53,7 @@ type Command =
   | resend(table: cli.File, id: Text)  // put an uncertain letter back in line
   | history(table: cli.File)  // list the handovers, oldest first
   | reprint(table: cli.File, Selection)  // put handed-over letters back in line
+  | cancel(table: cli.File)  // take back every awaited reprint
 
 data Selection {
   ids: List<Text>,
@@ -339,6 +343,21 @@ fn reprint(options: Options, table: cli.File, selection: Selection) -> u8 {
   0
 }
 
+fn cancel(options: Options, table: cli.File) -> u8 {
+  claim before ProgressFile.save(_, written) {
+    last ProgressFile.load returned loaded and only_cancels(loaded, written)
+  }
+
+  claim if succeeds { ProgressFile.save returned _ }
+
+  file = ProgressFile.open(options.existing_progress_path(table))
+  var saved = file.load()
+  count = saved.cancel_reprints()
+  file.save(saved)
+  Console.line("{count} taken out of line")
+  0
+}
+
 fn run(options: Options) -> u8 {
   // No letter is confirmed or resent unless that's what the clerk asked for.
   claim before decide(_, _, id, decision) {
@@ -362,6 +381,7 @@ fn run(options: Options) -> u8 {
     :resend(table, id) => decide(options, table, id, :resend)
     :history(table) => history(options, table)
     :reprint(table, selection) => reprint(options, table, selection)
+    :cancel(table) => cancel(options, table)
   }
 }
 

@@ -266,6 +266,7 @@ test "a mistyped table is given as the reason, and leaves no lock file" with sce
     ("resend typo.csv 1", "the progress file typo.csv.progress doesn't exist"),
     ("history typo.csv", "the progress file typo.csv.progress doesn't exist"),
     ("reprint typo.csv 1", "the progress file typo.csv.progress doesn't exist"),
+    ("cancel typo.csv", "the progress file typo.csv.progress doesn't exist"),
     ("serve t typo.csv p", "typo.csv: no such file or folder"),
   )
   after_a_crash(() => {
@@ -460,6 +461,41 @@ test "whatever fails, all of the letters are put back in line or none is" with s
 }
 
 test "a reprint and another change at once lose nothing" with scenarios {
-  other = each("confirm m 102", "reprint m 103 104")
+  other = each("confirm m 102", "reprint m 103 104", "cancel m")
   after_a_jam(() => check_concurrent("reprint m 101 103", other, busy: ["is using"]))
+}
+
+test "the clerk puts letters back in line after a jam, and takes them out again" with scenarios {
+  after_a_jam(() => {
+    expect run_command("confirm m 102") == CommandResult {}
+    expect run_command("reprint m --from 3") == prints("2 put back in line")
+    expect run_command("reprint m 101 105")
+      == mistake(`no letter with the id "105" has been handed over`)
+    expect run_command("reprint m 104 103 103") == prints("1 put back in line")
+    expected = """
+      to reprint: 103 (line 4)
+      to reprint: 104 (line 5)
+      to reprint: 102 (line 3)
+      set aside: 104 (line 5) has no value for due
+      1 handed over, 3 in line, 0 uncertain, 1 set aside
+      """
+    expect run_command("status t m") == prints(expected)
+
+    write_file("short", "account,name,due\n101,Ann,1 May\n102,Bo,2 May\n104,Di,\n105,Ed,5 May\n")
+    expect run_command("serve t short p --progress m.progress") == mistake(
+      `short has no row for 1 recorded id, such as "103". Restore the ids, or give --rows-removed`
+    )
+
+    expect run_command("cancel m") == prints("3 taken out of line")
+    expect run_command("cancel m") == prints("0 taken out of line")
+    expect run_command("history m") == prints("1: 103\n2: 101\n3: 104\n4: 102, confirmed")
+    expect run_command("status t m") == prints("4 handed over, 1 in line, 0 uncertain, 0 set aside")
+  })
+}
+
+test "whatever fails, every reprint is canceled or none is" with scenarios {
+  after_a_jam(() => {
+    expect run_command("reprint m --from 1") == prints("3 put back in line")
+    check_all_or_nothing("cancel m", reads: ["status t m", "history m"])
+  })
 }

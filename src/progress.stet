@@ -182,6 +182,22 @@ pub fn Progress.reprint(edit self, ids: [Text]) -> Int {
   marked - @marks.size
 }
 
+// Each letter that awaited a reprint is handed over, and nothing else has changed.
+pub spec fn only_cancels(was: Progress, now: Progress) -> Bool {
+  now.id_column == was.id_column and now.history == was.history and every id: Text {
+    now.marks.get(id) == if was.awaits_reprint(id) { :handed_over } else { was.marks.get(id) }
+  }
+}
+
+// Returns how many letters were taken out of line.
+pub fn Progress.cancel_reprints(edit self) -> Int {
+  claim only_cancels(old self, self)
+
+  ids = @ids_to_reprint()
+  for id in ids { @marks[id] = :handed_over }
+  ids.size
+}
+
 // The right to change a progress file, which one process has at a time.
 pub type ProgressFile { path: Path, lock: io.Lock }
 
