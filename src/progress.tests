@@ -74,3 +74,64 @@ test "a link to the file is no way around its lock" {
   _ = take file
   expect look_at(other).marks["ann"] == :uncertain
 }
+
+// A plain model of one letter, which doesn't go by its marks or the history.
+type Stage = new | awaiting | unsure(was_awaiting: Bool) | done
+type Who = Int where 0 <= it < 3
+
+type Step =
+  | serve(Who, Outcome)
+  | crash_during(Who)
+  | decide(Who, Decision)
+  | reprint(Who, Who)
+  | cancel
+
+test "through any steps and restarts, reprints and entries match a model" (steps: List<Step>) {
+  file = ProgressFile.open("progress")
+  var stages = List.filled(3, Stage.new), entries = List<Entry>()
+  for step in [Step.serve(0, :drained), Step.serve(1, :drained)] + steps {
+    var progress = file.load()
+    match step {
+      :serve(who, outcome) => if stages[who] is :new | :awaiting {
+        progress.offer("{who}")
+        progress.settle("{who}", outcome)
+        if outcome == :interrupted { stages[who] = :unsure(stages[who] == :awaiting) }
+        if outcome == :drained {
+          stages[who] = :done
+          entries.push(Entry { id: "{who}" })
+        }
+      }
+      :crash_during(who) => if stages[who] is :new | :awaiting {
+        progress.offer("{who}")
+        stages[who] = :unsure(stages[who] == :awaiting)
+      }
+      :decide(who, decision) => {
+        expect progress.decide("{who}", decision) == (stages[who] is :unsure(_))
+        :unsure(was_awaiting) = stages[who] else continue
+        stages[who] = if was_awaiting { :awaiting } else { :new }
+        if decision == :confirm {
+          stages[who] = :done
+          entries.push(Entry { id: "{who}", confirmed: true })
+        }
+      }
+      :reprint(a, b) => if [a, b].all(who => stages[who] is :done | :awaiting) {
+        expect progress.reprint(["{a}", "{b}"]) == Set.of([a, b]).count(who => stages[who] == :done)
+        for who in [a, b] { stages[who] = :awaiting }
+      } else {
+        expect progress.reprint(["{a}", "{b}"]) fails _
+      }
+      :cancel => {
+        expect progress.cancel_reprints() == stages.count(stage => stage == :awaiting)
+        stages = stages.map(stage => if stage == :awaiting { Stage.done } else { stage })
+      }
+    }
+
+    expect progress.history == entries
+    for who, stage in stages {
+      expect progress.ids_to_reprint().has("{who}") == (stage == :awaiting)
+      expect (progress.marks.get("{who}") == :handed_over) == (stage == :done)
+    }
+
+    file.save(progress)
+  }
+}

@@ -99,8 +99,23 @@ test "a run that's stopped leaves its place for the next" {
   expect readings == ["Cy owes 70.", "Di owes 8."]
 }
 
+fn save_reprints(ids: [Text]) {
+  var progress = Progress.new()
+  for id in ids {
+    progress.offer(id)
+    progress.settle(id, :drained)
+  }
+
+  _ = progress.reprint(ids)
+  ProgressFile.open("progress").save(progress)
+}
+
 // `marks[id]` also checks that no letter is still in line at the end.
 test "through crashes and a failing disk, a letter is read once or else is uncertain" {
+  // Some letters may have gone out already, and be back in line.
+  reprints: List<Text> = each([], ["4", "3"])
+  if not reprints.is_empty() { save_reprints(reprints) }
+
   var readings = simulate(
     () => tasks.cancel_when(
       () => read_all([Visit {}, Visit { quits_after: 9 }]),
@@ -126,10 +141,15 @@ test "through crashes and a failing disk, a letter is read once or else is uncer
     )
   )
 
-  marks = ProgressFile.open("progress").load().marks
+  saved = ProgressFile.open("progress").load()
+  marks = saved.marks
+  entries = saved.history.map(entry => entry.id)
+  expect entries[..reprints.size] == reprints
   for reading in readings { expect letters.any(((_, text)) => text.starts_with(reading)) }
   for (id, text) in letters {
     copies = readings.count(reading => reading == text)
     expect if marks[id] == :handed_over { copies == 1 } else { copies <= 1 }
+    added = entries[reprints.size..].count(entry => entry == id)
+    expect added == if marks[id] == :handed_over { 1 } else { 0 }
   }
 }

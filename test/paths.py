@@ -69,12 +69,12 @@ def test_an_input_that_cannot_be_read_is_refused_and_changes_nothing():
         expect_refusal(marks, command.format(typo, "table"), named=typo)
 
 
-def test_a_decision_with_no_progress_file_is_refused_and_changes_nothing():
-    for decision in ["confirm", "resend"]:
-        expect_refusal(None, f"{decision} table 1", named="table.progress")
+def test_a_command_that_needs_a_progress_file_is_refused_without_one_and_changes_nothing():
+    for command in ["confirm {} 1", "resend {} 1", "history {}", "reprint {} 1", "cancel {}"]:
+        expect_refusal(None, command.format("table"), named="table.progress")
         for marks, typo in itertools.product(MARKS, NOT_FILES):
-            expect_refusal(marks, f"{decision} {typo} 1", named=f"{typo}.progress")
-            expect_refusal(marks, f"{decision} table 1 --progress {typo}", named=typo)
+            expect_refusal(marks, command.format(typo), named=f"{typo}.progress")
+            expect_refusal(marks, command.format(f"table --progress {typo}"), named=typo)
 
 
 def test_a_look_with_no_progress_file_changes_nothing():
