@@ -2,7 +2,7 @@
 import tasks
 import ./lobby { Lobby, takes_none_back }
 import ./pipes { PipeId, Pipes }
-import ./progress { Outcome, Progress, ProgressFile, only_sets }
+import ./progress { Entry, Outcome, Progress, ProgressFile, only_sets }
 
 // How long a reader may take to finish its letter once the server has been told to stop.
 pub const grace = 3s
@@ -50,6 +50,25 @@ pub fn offer(
 
   claim if succeeds {
     only_sets(old progress.marks, progress.marks, letter.id, result.mark)
+  }
+
+  // The letter's entry is in the very save that has it as handed over, so no crash can part them.
+  claim before save(_, saved) {
+    saved.history
+      == if saved.marks.get(letter.id) == :handed_over {
+        old progress.history + [Entry { id: letter.id }]
+      } else {
+        old progress.history
+      }
+  }
+
+  claim if succeeds {
+    progress.history
+      == if result == :drained {
+        old progress.history + [Entry { id: letter.id }]
+      } else {
+        old progress.history
+      }
   }
 
   claim if succeeds { last transfer returned ended and ended == result }

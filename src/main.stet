@@ -13,7 +13,7 @@ import ./mailing { Mailing }
 import ./named_pipes { NamedPipes }
 import ./pipes { Pipes }
 import ./progress {
-  Decision, Entry, Progress, ProgressFile, only_cancels, only_puts_back, only_sets,
+  Decision, Entry, Progress, ProgressFile, keeps_entries, only_cancels, only_puts_back, only_sets,
 }
 import ./recipients { Table }
 import ./report
@@ -36,6 +36,11 @@ claim never uses Progress.decide except [decide]
 // Or puts a handed-over one back in line, or takes it out again.
 claim never uses Progress.reprint except [reprint]
 claim never uses Progress.cancel_reprints except [cancel]
+
+// No command changes, renumbers or loses an entry of the history.
+claim before ProgressFile.save(_, written) {
+  last ProgressFile.load returned loaded and keeps_entries(loaded.history, written.history)
+}
 
 // Serves the next personalized letter each time someone reads a named pipe.
 data Options {
@@ -266,6 +271,10 @@ fn decide(options: Options, table: cli.File, id: Str, decision: Decision) -> u8 
       and last ProgressFile.save(_, written) returned _
       and only_sets(loaded.marks, written.marks, id, decision.mark)
       and written.id_column == loaded.id_column
+      and written.history == match decision {
+        :confirm => loaded.history + [Entry { id, confirmed: true }]
+        :resend => loaded.history
+      }
   }
 
   file = ProgressFile.open(options.existing_progress_path(table))
@@ -368,7 +377,8 @@ fn run(options: Options) -> u8 {
     }
   }
 
-  // Nor is one reprinted.
+  // Nor is one reprinted, or a reprint taken back.
+  claim before cancel(_, _) { options.command is :cancel(_) }
   claim before reprint(_, _, selection) {
     options.command is :reprint(_, asked) and selection == asked
   }

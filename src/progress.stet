@@ -19,6 +19,13 @@ pub type Progress {
   claim every method except [reprint] { keeps_handed_over(old @marks, @marks) }
   claim every method { keeps_entries(old @history, @history) }
 
+  // Nothing but a request lets a letter have another handover.
+  claim every method except [reprint, upgrade] {
+    every id: Text {
+      copies_allowed(@marks, @history, id) <= copies_allowed(old @marks, old @history, id)
+    }
+  }
+
 pub Progress is Json { is_saved = true }
 
 pub fn Progress.new() -> Progress { Progress { marks: Map() } }
@@ -53,12 +60,21 @@ pub spec fn Progress.is_recorded(self, id: Str) -> Bool { @marks.has(id) or @has
 
 pub spec fn Progress.awaits_reprint(self, id: Str) -> Bool { @has_entry(id) and not @marks.has(id) }
 
+// The handovers that a letter has had, and the one that it can still have with no new request.
+spec fn copies_allowed(marks: Map<Text, Mark>, history: [Entry], id: Str) -> Int {
+  history.count(entry => entry.id == id) + if marks.get(id) == :handed_over { 0 } else { 1 }
+}
+
 // In the order of each letter's latest entry.
 pub fn Progress.ids_to_reprint(self) -> List<Text> {
   claim every id: Text { result.has(id) == @awaits_reprint(id) }
 
   var ids = Set<Text>()
-  for entry in reverse @history {
+  for at, entry in reverse @history {
+    invariant every id: Text {
+      ids.has(id) == (not @marks.has(id) and any later in @history[at..] { later.id == id })
+    }
+
     if not @marks.has(entry.id) { _ = ids.add(entry.id) }
   }
 
@@ -169,6 +185,12 @@ pub spec fn only_puts_back(was: Progress, now: Progress, ids: [Text]) -> Bool {
 pub fn Progress.reprint(edit self, ids: [Text]) -> Int {
   claim succeeds == every id in ids { (old self).can_reprint(id) }
   claim if succeeds { only_puts_back(old self, self, ids) } else { identical(self, old self) }
+
+  // However often a letter is named, that's for one more handover at most.
+  claim every id: Text {
+    copies_allowed(@marks, @history, id)
+      <= copies_allowed(old @marks, old @history, id) + if ids.has(id) { 1 } else { 0 }
+  }
 
   entered = Set.of(@history.map(entry => entry.id))
   for id in ids {
@@ -301,6 +323,11 @@ pub fn read_history(path: Path) -> List<Entry> {
 fn lock_path(path: Path) -> Path { "{file_details.resolve_link(path)}.lock" }
 
 fn read_progress(path: Path) -> Progress {
+  claim every saved: Progress {
+    if has_read(saved) { succeeds and identical(result, upgraded(saved)) }
+  }
+
+  proof maps_go_by_entries()
   saved = io.read(path) catch io.Error { reason: :missing, .. } { return Progress.new() }
   var progress = json.decode_saved<Progress>(saved) catch e { fail FileError.damaged(e) }
   progress.upgrade()

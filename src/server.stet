@@ -3,7 +3,7 @@ import ./handover { Letter }
 import ./lobby { Lobby, takes_none_back }
 import ./mailing { Mailing }
 import ./pipes { PipeId, Pipes }
-import ./progress { Outcome, Progress, ProgressFile, keeps_handed_over }
+import ./progress { Outcome, Progress, ProgressFile, keeps_entries, keeps_handed_over }
 import ./recipients { Recipient }
 
 spec fn none_in_line(mailing: Mailing, recipients: [Recipient], progress: Progress) -> Bool {
@@ -16,7 +16,7 @@ spec fn none_in_line(mailing: Mailing, recipients: [Recipient], progress: Progre
 pub fn serve(mailing: Mailing, edit progress: Progress, file: ProgressFile) {
   claim keeps_handed_over(old progress.marks, progress.marks)
 
-  // No letter is offered that was handed over or left uncertain, in an earlier run or in this one.
+  // No letter is offered that counts as handed over or uncertain, from an earlier run or this one.
   claim before handover.offer(letter, _, _, current, _) {
     not (old progress.marks).has(letter.id) and not current.marks.has(letter.id)
   }
@@ -88,10 +88,14 @@ pub fn serve(mailing: Mailing, edit progress: Progress, file: ProgressFile) {
       and every id, mark in old progress.marks { saved.marks.get(id) == mark }
   }
 
+  // Nor does one change or lose an entry.
+  claim before ProgressFile.save(_, saved) { keeps_entries(old progress.history, saved.history) }
+
   var lobby = Lobby.open(), left = mailing.count_in_line(progress)
   for at, recipient in mailing.table.recipients {
     invariant wait_for_turn.calls.size == handover.offer.calls.size
     invariant every id, mark in old progress.marks { progress.marks.get(id) == mark }
+    invariant keeps_entries(old progress.history, progress.history)
     invariant none_in_line(mailing, mailing.table.recipients[..at], progress)
     invariant Pipes.close.calls.size == handover.offer.calls.size
     invariant every handover.offer(_, used, _, _, _) returned _ { lobby.has_given_out(used) }
@@ -101,6 +105,8 @@ pub fn serve(mailing: Mailing, edit progress: Progress, file: ProgressFile) {
     }
 
     while mailing.standing(recipient, progress) is :in_line {
+      invariant every id, mark in old progress.marks { progress.marks.get(id) == mark }
+      invariant keeps_entries(old progress.history, progress.history)
       invariant Pipes.close.calls.size == handover.offer.calls.size
       invariant every handover.offer(_, used, _, _, _) returned _ { lobby.has_given_out(used) }
       invariant if last handover.offer(previous, _, _, _, _) returned :abandoned {
