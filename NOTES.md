@@ -13,6 +13,8 @@ None.
 7. Unless the clerk gives `--rows-removed`, no letter is offered while a recorded id is missing from the table.
 8. No letter is filled from a row whose cells don't match the header in number, and such a row never affects another recipient.
 9. The history has exactly one entry for each handover, even after a crash, and no entry is ever changed, renumbered or lost.
+10. With a time limit, a hung reader holds up the next one for no longer than the limit, and a moment more.
+11. A reader that drains its letter within the time limit never loses its turn. Only a stop or a failure can end that turn sooner.
 
 ## Other rules
 - Letters go out in the table's order. Readers that have to wait are served in the order that they came.
@@ -23,9 +25,11 @@ None.
 - The template and the table are read once, at the start. Editing them later doesn't resend a letter that was handed over, and an uncertain one is still listed if its row is removed.
 - A recipient is known between runs by its id, exactly as it's written, and not by its row's position. So rows can be mended, added and sorted.
 - Once a letter has been recorded, the mailing keeps its id column, wherever that column moves. It's known by its name, so it can be unnamed only if every other column has a name.
-- A stalled reader keeps its turn, however long it takes. The clerk is told after 10 seconds.
+- Without `--time-limit`, a stalled reader keeps its turn, however long it takes. With or without it, the clerk is told after 10 seconds.
+- A reader's time starts once the offer has been saved, just before the first byte is written. So a slow disk takes none of it, and the saves are part of rule 10's moment.
+- When a reader runs out of time, what it hasn't read is taken back out of its pipe, so it can't wake and print a second copy. If it turns out to have drained the letter by then, the letter is handed over.
 - A letter that's drained into a reader's buffer is handed over, whatever the reader then does with it.
-- After SIGINT, SIGTERM or SIGHUP, the current reader has 3 seconds to finish. If it doesn't, its letter is uncertain. Under `nohup`, SIGHUP stays ignored.
+- After SIGINT, SIGTERM or SIGHUP, the current reader has 3 seconds to finish. If it doesn't, its letter is uncertain, or stays in line if the time limit ran out first. Under `nohup`, SIGHUP stays ignored.
 - A stop or a crash may cut off a letter that's larger than a pipe holds (usually 64 KB). Its reader gets the beginning and then an end of file, and the letter is uncertain.
 - Only the server's user can read the pipe. Its private names are in the folder PIPE.pipes, so the server has to be able to write beside the path. It removes any pipe that it finds in that folder.
 - A pipe of that user's that's already at the path is taken over, along with any reader that's waiting on it, if it's empty and has no other name. A pipe that's removed is put back. Anything else at the path is left alone, and stops the server.
@@ -35,7 +39,7 @@ None.
 - `reprint` is all or nothing. It exits with 2 if a letter is uncertain or was never handed over, a number isn't in the history, `--from` is above `--to`, or it's given both ids and numbers, neither, or `--to` alone. A letter that's named twice, or already awaits a reprint, gets one more copy and is counted once.
 - A letter that awaits a reprint is filled from the template and the row as they are in the run that serves it. It counts as in line or set aside, and not as handed over. Like any letter, it's in no total while it's being read.
 - The report lists such letters after the uncertain ones and the one being read, and before those set aside, in the order of their latest entries.
-- A reprint whose reader leaves early is still awaited. One that's interrupted is uncertain, and `cancel` leaves it so. `confirm` then adds its entry, and `resend` makes it await a reprint again.
+- A reprint whose reader leaves early or runs out of time is still awaited. One that's interrupted is uncertain, and `cancel` leaves it so. `confirm` then adds its entry, and `resend` makes it await a reprint again.
 - A letter that awaits a reprint is still recorded, so it keeps the id column, and rule 7 applies. Without a row it goes on waiting, is in no total, and doesn't cause exit 3.
 - `cancel` counts every awaited reprint as handed over again, even one that's set aside or has no row, and adds no entry.
 - One server at a time can use a path or a progress file, even by a symbolic link to that file.
