@@ -15,6 +15,7 @@ pub shared type FakePipes {
   all: List<FakePipe> = [],
   held: Map<PipeId, Inode> = Map(),
   pub at_path: Inode? = none,
+  pub reads_before_take_back: Bool = false,  // whether a reader wakes at the last instant
 }
 
 pub fn FakePipes.new() -> FakePipes { FakePipes {} }
@@ -67,6 +68,15 @@ pub FakePipes is Pipes {
     accepted = bytes.first_items(capacity - target.unread.size)
     target.unread.extend(accepted)
     accepted.size
+  }
+
+  fn take_back(edit self, pipe: PipeId, max_bytes: Size) -> Pipes.take_back {
+    may_fail("take_back") catch e { return :failed(e) }
+    edit target = @all[@held[pipe]]
+    if @reads_before_take_back { target.unread.clear() }
+    count = min(max_bytes, target.unread.size)
+    target.unread.remove_range(0, count)
+    :ok(count)
   }
 
   fn close(edit self, pipe: PipeId) fails io.Error {

@@ -19,26 +19,28 @@ pub fn offer(
   edit lobby: Lobby,
   edit progress: Progress,
   file: ProgressFile,
+  time_limit: Duration?,
 ) -> Outcome {
   require not progress.marks.has(letter.id)
 
   // A crash can't hide that the letter may have gone out.
-  claim before transfer(_, _, _) {
+  claim before transfer(_, _, _, _) {
     last save(_, saved) returned _ and saved.marks.get(letter.id) == :offered
   }
 
   // Only this letter is written, and only to this pipe.
-  claim before transfer(sent, to, _) { sent == letter and to == pipe and not transfer called }
+  claim before transfer(sent, to, _, _) { sent == letter and to == pipe and not transfer called }
   claim never uses Pipes except [transfer]
 
   // Whatever the table of outcomes says, a letter that wasn't drained is never saved as handed
-  // over, one that was abandoned is back in line, and one that was cut off is left to the clerk.
+  // over, one whose reader quit or ran out of time is back in line, and one that a stop cut off is
+  // left to the clerk.
   claim before save(_, saved) {
     if saved.marks.get(letter.id) == :handed_over { last transfer returned :drained }
   }
 
   claim if succeeds and result == :drained { progress.marks.get(letter.id) == :handed_over }
-  claim if succeeds and result == :abandoned { not progress.marks.has(letter.id) }
+  claim if succeeds and result is :abandoned | :out_of_time { not progress.marks.has(letter.id) }
   claim if succeeds and result == :interrupted { progress.marks.get(letter.id) == :uncertain }
 
   // What's saved is what happened.
@@ -81,7 +83,7 @@ pub fn offer(
 
   progress.offer(letter.id)
   save(file, progress)
-  outcome = transfer(letter, pipe, edit lobby)
+  outcome = transfer(letter, pipe, edit lobby, time_limit)
   progress.settle(letter.id, outcome)
   save(file, progress)
   outcome
@@ -96,8 +98,8 @@ fn save(file: ProgressFile, progress: Progress) {
   tasks.uncanceled(forever, () => file.save(progress))
 }
 
-// Feeds the letter to the pipe until the reader has drained it or gone.
-fn transfer(letter: Letter, pipe: PipeId, edit lobby: Lobby) -> Outcome {
+// Feeds the letter to the pipe until the reader has drained it, gone or run out of time.
+fn transfer(letter: Letter, pipe: PipeId, edit lobby: Lobby, time_limit: Duration?) -> Outcome {
   // The pipe gets this letter from the top, with nothing skipped or repeated.
   claim before Pipes.write(to, bytes) {
     to == pipe and bytes == letter.text.bytes[Pipes.write.calls.sum(call => call.result else 0)..]
@@ -122,13 +124,16 @@ fn transfer(letter: Letter, pipe: PipeId, edit lobby: Lobby) -> Outcome {
       or after Pipes.has_reader(_) returned _ { Pipes.is_empty returned false }
   }
 
-  // However long a reader stalls, it's only cut off if the server has been told to stop.
+  // However long a reader stalls, its letter is only left uncertain if the server has been told to
+  // stop.
   claim if succeeds and result == :interrupted { is_stopping returned true }
 
   claim takes_none_back(old lobby, lobby)
 
   text = letter.text.bytes
-  var sent = 0, last_progress = Clock.monotonic(), stop_at: MonotonicTime? = none
+  began = Clock.monotonic()
+  due_at = time_limit.map(limit => began + limit)
+  var sent = 0, last_progress = began, stop_at: MonotonicTime? = none
   var has_warned = false
   loop {
     invariant sent == Pipes.write.calls.sum(call => call.result else 0) and 0 <= sent <= text.size
@@ -147,6 +152,15 @@ fn transfer(letter: Letter, pipe: PipeId, edit lobby: Lobby) -> Outcome {
 
     now = Clock.monotonic()
     if stop_at is none and is_stopping() { stop_at = now + grace }
+
+    // If both deadlines have passed, the earlier one decides.
+    if due_at is some(due) and now >= due and due <= (stop_at else due) {
+      // Left in the pipe, the letter could still be read, and so be printed twice.
+      unread = take_back(pipe, text.size)
+      if unread > 0 or sent < text.size { return :out_of_time }
+      continue  // The reader has just drained it.
+    }
+
     if stop_at is some(deadline) and now >= deadline { return :interrupted }
     if not has_warned and now - last_progress >= patience {
       Log.line("waiting for the reader of {letter.id} to finish or quit")
@@ -155,6 +169,15 @@ fn transfer(letter: Letter, pipe: PipeId, edit lobby: Lobby) -> Outcome {
 
     lobby.admit()
     pause(now - last_progress)
+  }
+}
+
+// A signal mustn't leave the letter in the pipe.
+fn take_back(pipe: PipeId, max_bytes: Size) -> Size {
+  match tasks.uncanceled(forever, () => Pipes.take_back(pipe, max_bytes)) {
+    :ok(count) => count
+    :failed(e) => fail e
+    else => fail NoAnswer {}
   }
 }
 

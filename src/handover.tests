@@ -1,4 +1,5 @@
 import io
+import sim
 import system { FakeDisk, FakeLog }
 import ./fake_pipes { FakePipes, Inode }
 import ./progress { Mark }
@@ -8,13 +9,15 @@ with Pipes = FakePipes.new(), Log = FakeLog.new(), Fs, Disk, FileInfo, FileContr
 const text = "Dear Ann, please renew."
 
 // Offers the letter while `reader` acts on the other end of the pipe.
-fn offer_to(reader: concurrent fn(Inode)) -> Outcome {
+fn offer_to(reader: concurrent fn(Inode)) -> Outcome { offer_within(none, reader) }
+
+fn offer_within(time_limit: Duration?, reader: concurrent fn(Inode)) -> Outcome {
   var lobby = Lobby.open(), progress = Progress.new()
   file = ProgressFile.open("progress")
   inode = Pipes.open() else panic("there's no pipe at the path")
   pipe = lobby.next_turn() else panic("nobody is waiting")
   (outcome, _) = tasks.all(
-    () => offer(Letter { id: "ann", text }, pipe, edit lobby, edit progress, file),
+    () => offer(Letter { id: "ann", text }, pipe, edit lobby, edit progress, file, time_limit),
     () => reader(inode),
   )
   outcome
@@ -73,6 +76,59 @@ test "a letter that's still with its reader after that is uncertain" {
   outcome = tasks.cancel_when(() => offer_to(_ => {}), () => { _ = tasks.sleep(1s) })
   expect 4s <= Clock.monotonic() - began < 4.1s
   expect outcome == :interrupted and saved_mark() == :uncertain
+}
+
+test "a reader that hangs loses its turn at the limit, and can read no more" {
+  sim.set_max_delay(0ms)
+  count = each(0..text.size)
+  began = Clock.monotonic()
+  outcome = offer_within(2s, inode => {
+    _ = tasks.sleep(1.5s)
+    _ = read_exactly(inode, count)
+  })
+
+  expect 2s <= Clock.monotonic() - began <= 2.02s
+  expect outcome == :out_of_time and saved_mark() is none
+  expect Pipes.read(0, text.size) == "".bytes
+}
+
+test "a reader that drains its letter just within the limit has had it" {
+  limit = each(1s, 1m)
+  outcome = offer_within(limit, inode => {
+    _ = read_exactly(inode, text.size - 1)
+    _ = tasks.sleep(limit - 10ms)
+    _ = read_exactly(inode, 1)
+  })
+
+  expect outcome == :drained and saved_mark() == :handed_over
+}
+
+test "a reader that drains its letter just before it's taken back has had it" {
+  outcome = offer_within(1s, inode => {
+    _ = read_exactly(inode, text.size - 1)
+    Pipes.reads_before_take_back = true
+  })
+
+  expect Pipes.take_back called
+  expect outcome == :drained and saved_mark() == :handed_over
+}
+
+test "with a limit too, the clerk is told of a reader that stalls" {
+  expect offer_within(15s, _ => {}) == :out_of_time
+  expect Log.lines == ["waiting for the reader of ann to finish or quit"]
+}
+
+test "after a signal, the limit decides only if it runs out first" {
+  (limit, ends_at, expected, mark): (Duration, Duration, Outcome, Mark?) = each(
+    (2s, 2s, :out_of_time, none),
+    (3.999s, 3.999s, :out_of_time, none),
+    (4.03s, 4s, :interrupted, :uncertain),
+    (1m, 4s, :interrupted, :uncertain),
+  )
+  began = Clock.monotonic()
+  outcome = tasks.cancel_when(() => offer_within(limit, _ => {}), () => { _ = tasks.sleep(1s) })
+  expect ends_at <= Clock.monotonic() - began < ends_at + 100ms
+  expect outcome == expected and saved_mark() == mark
 }
 
 test "nothing is written if the offer can't be saved" {

@@ -15,6 +15,12 @@ const owner_only = 0o600
 // writing end had closed, it would wait for a writer forever.
 const straggler_time = 100ms
 
+// How long to wait for bytes that were just seen in a pipe, before asking if its reader took them.
+const take_back_time = 10ms
+
+// A byte that's in no UTF-8 text, and so in no letter.
+const blank: u8 = 0xff
+
 pub type NamedPipes {
   path: Path,
   folder: Path,
@@ -82,6 +88,38 @@ fn open_end(name: Path, direction: exec.Direction) -> net.Conn {
   }
 }
 
+// Only a reading end can tell. It's closed again at once, or `has_reader` would find it.
+fn has_unread(name: Path) -> Bool {
+  match Net.peek(open_end(name, :reads)) {
+    :quiet => false
+    :has_input => true
+    :broken => fail io.error(name, :other)
+  }
+}
+
+// Empties the pipe by one read. It's opened as a file, because a stream is read 64 KB at a time,
+// and a reader can make its pipe hold more.
+fn discard(name: Path, max_bytes: Size) -> Size {
+  reader = match Disk.open(:path(name), :read, :private) {
+    :ok(file) => file
+    :failed(reason) => fail io.error(name, reason)
+  }
+
+  var unread = List.filled(max_bytes, blank)
+  while has_unread(name) {
+    match tasks.uncanceled(take_back_time, () => Disk.read_at_yielding(reader, 0, edit unread)) {
+      :ok(count) => return count
+
+      // A read that's late may still have taken the bytes, which mustn't pass for drained.
+      :timed_out | :canceled => if unread[0] != blank { return unread.find_or_end(blank) }
+      :failed(reason) => fail io.error(name, reason)
+      :malformed => fail io.error(name, :other)
+    }
+  }
+
+  0
+}
+
 fn NamedPipes.hold(edit self, pipe: PipeId) {
   _reader = open_end(@name_of(pipe), :reads)
   @writers[pipe] = open_end(@name_of(pipe), :writes)
@@ -130,14 +168,7 @@ pub NamedPipes is Pipes {
     true
   }
 
-  // Only a reading end can tell. It's closed again at once, or `has_reader` would find it.
-  fn is_empty(self, pipe: PipeId) -> Bool fails io.Error {
-    match Net.peek(open_end(@name_of(pipe), :reads)) {
-      :quiet => true
-      :has_input => false
-      :broken => fail io.error(@name_of(pipe), :other)
-    }
-  }
+  fn is_empty(self, pipe: PipeId) -> Bool fails io.Error { not has_unread(@name_of(pipe)) }
 
   fn write(self, pipe: PipeId, bytes: [u8]) -> Size fails io.Error {
     match Net.write_some(@writers[pipe], bytes) {
@@ -145,6 +176,10 @@ pub NamedPipes is Pipes {
       :closed => 0
       :secured => panic("a pipe has no TLS")
     }
+  }
+
+  fn take_back(self, pipe: PipeId, max_bytes: Size) -> Pipes.take_back {
+    :ok(discard(@name_of(pipe), max_bytes) catch e { return :failed(e) })
   }
 
   fn close(edit self, pipe: PipeId) fails io.Error {

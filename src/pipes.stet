@@ -42,6 +42,10 @@ pub port Pipes {
   write(pipe: PipeId, bytes: [u8]) -> Size fails io.Error
     guarded claim if succeeds { result <= bytes.size }
 
+  // Empties the pipe of up to `max_bytes`, and returns how many there were. That's one step, so a
+  // reader that reads meanwhile is left with no gap in what it has.
+  take_back(pipe: PipeId, max_bytes: Size) within forever -> ok(Size) | failed(io.Error)
+
   // Removes the pipe. Its reader gets what's still in it, and then an end of file.
   close(pipe: PipeId) fails io.Error
 }

@@ -93,6 +93,7 @@ pub fn Progress.offer(edit self, id: Str) {
 pub table Outcome | mark: Mark? {
   drained         | :handed_over
   abandoned       | none
+  out_of_time     | none
   interrupted     | :uncertain
 }
 

@@ -15,6 +15,7 @@ test "the next run finds each outcome, and an offer with none is uncertain" {
   loaded = ProgressFile.open("progress").load()
   expect loaded.id_column == "account" and loaded.marks.size == 3
   expect loaded.marks["drained"] == :handed_over and not loaded.marks.has("abandoned")
+  expect not loaded.marks.has("out_of_time")
   expect loaded.marks["interrupted"] == :uncertain and loaded.marks["crashed"] == :uncertain
 }
 

@@ -17,13 +17,13 @@ pub fn serve(mailing: Mailing, edit progress: Progress, file: ProgressFile) {
   claim keeps_handed_over(old progress.marks, progress.marks)
 
   // No letter is offered that counts as handed over or uncertain, from an earlier run or this one.
-  claim before handover.offer(letter, _, _, current, _) {
+  claim before handover.offer(letter, _, _, current, _, _) {
     not (old progress.marks).has(letter.id) and not current.marks.has(letter.id)
   }
 
   // Each letter is filled from its own recipient's row, which has one cell for each column, and
   // every value that it needs.
-  claim before handover.offer(letter, _, _, _, _) {
+  claim before handover.offer(letter, _, _, _, _, _) {
     any recipient in mailing.table.recipients {
       recipient.id == letter.id
         and recipient.cells.size == mailing.table.columns.size
@@ -33,21 +33,23 @@ pub fn serve(mailing: Mailing, edit progress: Progress, file: ProgressFile) {
   }
 
   // Letters go in the table's order: nobody above this recipient is still in line.
-  claim before handover.offer(letter, _, _, current, _) {
+  claim before handover.offer(letter, _, _, current, _, _) {
     any at, recipient in mailing.table.recipients {
       recipient.id == letter.id and none_in_line(mailing, mailing.table.recipients[..at], current)
     }
   }
 
-  // An abandoned letter is the very next one offered.
-  claim before handover.offer(letter, _, _, _, _) {
-    if last handover.offer(previous, _, _, _, _) returned :abandoned { letter == previous }
+  // A letter whose reader quit or ran out of time is the very next one offered.
+  claim before handover.offer(letter, _, _, _, _, _) {
+    if last handover.offer(previous, _, _, _, _, _) returned :abandoned | :out_of_time {
+      letter == previous
+    }
   }
 
-  // Whatever the marks say, nobody's letter is offered again unless it was abandoned.
-  claim before handover.offer(letter, _, _, _, _) {
-    every handover.offer(earlier, _, _, _, _) returned outcome {
-      earlier.id != letter.id or outcome == :abandoned
+  // Whatever the marks say, nobody's letter is offered again unless its reader lost its turn.
+  claim before handover.offer(letter, _, _, _, _, _) {
+    every handover.offer(earlier, _, _, _, _, _) returned outcome {
+      earlier.id != letter.id or outcome is :abandoned | :out_of_time
     }
   }
 
@@ -57,24 +59,24 @@ pub fn serve(mailing: Mailing, edit progress: Progress, file: ProgressFile) {
   }
 
   // Each offer has a newly given pipe.
-  claim before handover.offer(_, pipe, _, _, _) {
+  claim before handover.offer(_, pipe, _, _, _, _) {
     last wait_for_turn returned given
       and given == pipe
       and wait_for_turn.calls.size == handover.offer.calls.size + 1
   }
 
   // No pipe carries two offers, or one while it's at the public path.
-  claim before handover.offer(_, pipe, _, _, _) {
+  claim before handover.offer(_, pipe, _, _, _, _) {
     last Pipes.publish(published) returned _ and published != pipe
   }
 
-  claim before handover.offer(_, pipe, _, _, _) {
-    every handover.offer(_, used, _, _, _) returned _ { used != pipe }
+  claim before handover.offer(_, pipe, _, _, _, _) {
+    every handover.offer(_, used, _, _, _, _) returned _ { used != pipe }
   }
 
   // A reader sees no end of file until its offer has returned, with the outcome saved.
   claim before Pipes.close(pipe) {
-    last handover.offer(_, used, _, _, _) returned _ and used == pipe
+    last handover.offer(_, used, _, _, _, _) returned _ and used == pipe
   }
 
   // And it does see one, without waiting for another reader to come.
@@ -98,31 +100,31 @@ pub fn serve(mailing: Mailing, edit progress: Progress, file: ProgressFile) {
     invariant keeps_entries(old progress.history, progress.history)
     invariant none_in_line(mailing, mailing.table.recipients[..at], progress)
     invariant Pipes.close.calls.size == handover.offer.calls.size
-    invariant every handover.offer(_, used, _, _, _) returned _ { lobby.has_given_out(used) }
-    invariant not last handover.offer returned :abandoned
-    invariant every handover.offer(earlier, _, _, _, _) returned ended {
-      ended == :abandoned or progress.marks.has(earlier.id)
+    invariant every handover.offer(_, used, _, _, _, _) returned _ { lobby.has_given_out(used) }
+    invariant not last handover.offer returned :abandoned | :out_of_time
+    invariant every handover.offer(earlier, _, _, _, _, _) returned ended {
+      ended is :abandoned | :out_of_time or progress.marks.has(earlier.id)
     }
 
     while mailing.standing(recipient, progress) is :in_line {
       invariant every id, mark in old progress.marks { progress.marks.get(id) == mark }
       invariant keeps_entries(old progress.history, progress.history)
       invariant Pipes.close.calls.size == handover.offer.calls.size
-      invariant every handover.offer(_, used, _, _, _) returned _ { lobby.has_given_out(used) }
-      invariant if last handover.offer(previous, _, _, _, _) returned :abandoned {
+      invariant every handover.offer(_, used, _, _, _, _) returned _ { lobby.has_given_out(used) }
+      invariant if last handover.offer(previous, _, _, _, _, _) returned :abandoned | :out_of_time {
         previous.id == recipient.id
           and previous.text.bytes == mailing.template.letter_for(recipient.cells)
           and mailing.standing(recipient, progress) is :in_line
       }
 
-      invariant every handover.offer(earlier, _, _, _, _) returned ended {
-        ended == :abandoned or progress.marks.has(earlier.id)
+      invariant every handover.offer(earlier, _, _, _, _, _) returned ended {
+        ended is :abandoned | :out_of_time or progress.marks.has(earlier.id)
       }
 
       letter = Letter { id: recipient.id, text: mailing.template.fill(recipient.cells) }
       pipe = wait_for_turn(edit lobby) else return
-      outcome = handover.offer(letter, pipe, edit lobby, edit progress, file)
-      if outcome != :abandoned { left -= 1 }
+      outcome = handover.offer(letter, pipe, edit lobby, edit progress, file, none)
+      if outcome is not :abandoned | :out_of_time { left -= 1 }
 
       // A script that reopens the path at the end of its last letter should find it gone.
       if left == 0 or handover.is_stopping() { Pipes.withdraw() }
@@ -154,6 +156,7 @@ fn log_outcome(id: Str, outcome: Outcome, left: Int) {
   match outcome {
     :drained => Log.line("handed over {id}, {left} to go")
     :abandoned => Log.line("the reader of {id} left early, so it's still first in line")
+    :out_of_time => Log.line("the reader of {id} ran out of time, so it's still first in line")
     :interrupted => Log.line("stopping while the reader of {id} still has it")
   }
 }
