@@ -44,11 +44,14 @@ claim before ProgressFile.save(_, written) {
 
 // Serves the next personalized letter each time someone reads a named pipe.
 data Options {
-  id: Text?,            // the column that tells recipients apart, if it isn't the first
-  progress: cli.File?,  // where the place is saved, if it isn't in TABLE.progress
-  rows_removed: Bool,   // serve even if some recorded ids are no longer in the table
+  id: Text?,             // the column that tells recipients apart, if it isn't the first
+  progress: cli.File?,   // where the place is saved, if it isn't in TABLE.progress
+  rows_removed: Bool,    // serve even if some recorded ids are no longer in the table
+  time_limit: Seconds?,  // how long each reader has to drain its letter
   command: Command,
 }
+
+type Seconds = Int where 1 <= it <= 86400
 
 type Command =
   | serve(template: cli.File, table: cli.File, pipe: cli.File)  // serve the letters in line
@@ -69,7 +72,10 @@ data Selection {
     ids.is_empty() != (from is none), "give either ids or --from, but not both"
 
 Options is cli.Cli {
-  id as "--id COLUMN", progress as "--progress FILE", command as "COMMAND"
+  id as "--id COLUMN",
+  progress as "--progress FILE",
+  time_limit as "--time-limit SECONDS",
+  command as "COMMAND"
 }
 
 Selection is cli.Cli { ids as "ID", from as "--from N", to as "--to M" }
@@ -154,20 +160,20 @@ fn check_pipe_folder(pipe: cli.File) {
 
 fn serve(options: Options, template: cli.File, table: cli.File, pipe: cli.File) -> u8 {
   // Serving starts from the marks and the history that were loaded.
-  claim before server.serve(_, start, _) {
+  claim before server.serve(_, start, _, _) {
     last ProgressFile.load returned loaded
       and identical(start.marks, loaded.marks)
       and start.history == loaded.history
   }
 
   // The id column is saved before any letter, and a mailing that has begun keeps the saved one.
-  claim before server.serve(mailing, start, _) {
+  claim before server.serve(mailing, start, _, _) {
     start.id_column == mailing.table.id_column
       and last ProgressFile.save(_, written) returned _
       and identical(written, start)
   }
 
-  claim before server.serve(mailing, _, _) {
+  claim before server.serve(mailing, _, _, _) {
     last ProgressFile.load returned loaded
       and ((loaded.marks.is_empty() and loaded.history.is_empty())
         or loaded.id_column is none
@@ -176,7 +182,7 @@ fn serve(options: Options, template: cli.File, table: cli.File, pipe: cli.File) 
 
   // A recorded id that has no row may be someone's who is back in line under another. So no letter
   // goes out then, and nothing is saved, unless the clerk says that the row was removed.
-  claim before server.serve(mailing, start, _) {
+  claim before server.serve(mailing, start, _, _) {
     options.rows_removed or has_recorded_ids(mailing.table, start)
   }
 
@@ -188,7 +194,7 @@ fn serve(options: Options, template: cli.File, table: cli.File, pipe: cli.File) 
   }
 
   // The clerk is told what needs her before any letter goes out.
-  claim before server.serve(mailing, start, _) {
+  claim before server.serve(mailing, start, _, _) {
     last report.print(listed, shown) returned _
       and identical(listed, mailing)
       and identical(shown, start)
@@ -196,7 +202,7 @@ fn serve(options: Options, template: cli.File, table: cli.File, pipe: cli.File) 
 
   // It exits with 0 only if the serving left nothing uncertain or set aside.
   claim if succeeds {
-    any server.serve(mailing, ended, _) returned _ {
+    any server.serve(mailing, ended, _, _) returned _ {
       result == if mailing.needs_clerk(ended) { 3 } else { 0 }
     }
   }
@@ -214,20 +220,27 @@ fn serve(options: Options, template: cli.File, table: cli.File, pipe: cli.File) 
   // From here on, `status` takes an offer in the file for one of this run's.
   file.save(saved)
   _ = report.print(mailing, saved)
-  serve_at(pipe.path(), mailing, edit saved, file)
+  time_limit = options.time_limit.map(seconds => Duration.from_seconds(seconds))
+  serve_at(pipe.path(), mailing, edit saved, file, time_limit)
 
   needs_clerk = report.print(mailing, saved)
   if needs_clerk { 3 } else { 0 }
 }
 
 // However it ends, no pipe is left for a reader to wait on.
-fn serve_at(path: Path, mailing: Mailing, edit progress: Progress, file: ProgressFile) {
+fn serve_at(
+  path: Path,
+  mailing: Mailing,
+  edit progress: Progress,
+  file: ProgressFile,
+  time_limit: Duration?,
+) {
   var provider = NamedPipes.open(path) catch io.Error { reason: :busy, .. } {
     fail error.other("another server is using {path}")
   }
 
   {
-    with Pipes = edit provider { server.serve(mailing, edit progress, file) }
+    with Pipes = edit provider { server.serve(mailing, edit progress, file, time_limit) }
   } catch e {
     provider.shut_down()
     fail e

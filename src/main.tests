@@ -499,3 +499,27 @@ test "whatever fails, every reprint is canceled or none is" with scenarios {
     check_all_or_nothing("cancel m", reads: ["status t m", "history m"])
   })
 }
+
+test "a time limit that isn't a whole number from 1 to 86400 is refused" with scenarios {
+  seconds = each("0", "86401", "1.5", "-1", "2s", "1e3", "ten", "99999999999999999999", "")
+  after_a_jam(() => {
+    ended = run_command("serve t m letters --time-limit {seconds}")
+    expect ended.exit_code == 2 and ended.stdout == "" and ended.stderr.contains("--time-limit")
+    expect read_file("m.progress") == jammed and read_file("m.progress.lock") is none
+  })
+}
+
+test "the other commands accept a time limit, and ignore it" with scenarios {
+  option = each("--time-limit 1", "--time-limit 30", "--time-limit 86400")
+  decision = each("confirm", "resend")
+  after_a_jam(() => {
+    for look in ["status t m", "show t m 101", "history m"] {
+      ended = run_command("{look} {option}")
+      expect ended.exit_code == 0 and ended == run_command(look)
+    }
+
+    expect run_command("{decision} m 102 {option}") == CommandResult {}
+    expect run_command("reprint m 101 {option}") == prints("1 put back in line")
+    expect run_command("cancel m {option}") == prints("1 taken out of line")
+  })
+}

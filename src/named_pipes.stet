@@ -4,6 +4,7 @@ import exec
 import file_details
 import io
 import net
+import system
 import tasks
 import unix
 import ./pipes { PipeId, Pipes, UnsafePipe }
@@ -97,14 +98,23 @@ fn has_unread(name: Path) -> Bool {
   }
 }
 
-// Empties the pipe by one read. It's opened as a file, because a stream is read 64 KB at a time,
-// and a reader can make its pipe hold more.
-fn discard(name: Path, max_bytes: Size) -> Size {
-  reader = match Disk.open(:path(name), :read, :private) {
+// A pipe only opens as a file by a name that's written in the source, so it's lent one.
+fn NamedPipes.open_as_file(self, pipe: PipeId) -> system.OpenFile {
+  link: Path = "{@folder}/late"
+  file_details.make_hard_link(@name_of(pipe), link)
+  opened = Disk.open(:path(link), :read, :private)
+  unlink(link)
+  match take opened {
     :ok(file) => file
-    :failed(reason) => fail io.error(name, reason)
+    :failed(reason) => fail io.error(link, reason)
   }
+}
 
+// Empties the pipe by one read. That takes a file, because a stream is read 64 KB at a time, and a
+// reader can make its pipe hold more.
+fn NamedPipes.discard(self, pipe: PipeId, max_bytes: Size) -> Size {
+  name = @name_of(pipe)
+  reader = @open_as_file(pipe)
   var unread = List.filled(max_bytes, blank)
   while has_unread(name) {
     match tasks.uncanceled(take_back_time, () => Disk.read_at_yielding(reader, 0, edit unread)) {
@@ -179,7 +189,7 @@ pub NamedPipes is Pipes {
   }
 
   fn take_back(self, pipe: PipeId, max_bytes: Size) -> Pipes.take_back {
-    :ok(discard(@name_of(pipe), max_bytes) catch e { return :failed(e) })
+    :ok(@discard(pipe, max_bytes) catch e { return :failed(e) })
   }
 
   fn close(edit self, pipe: PipeId) fails io.Error {

@@ -14,12 +14,12 @@ const letters: List<(Text, Text)> = [
   ("4", "Di owes 8."),
 ]
 
-fn run_server() {
+fn run_server(time_limit: Duration?) {
   table = Table.parse("id,name,fee\n1,Ann,5\n2,Bo,\n3,Cy,70\n4,Di,8\n")
   template = Template.parse(`{{name}} owes {{fee}}.`, table.columns)
   file = ProgressFile.open("progress")
   var progress = file.load()
-  serve(Mailing { template, table }, edit progress, file)
+  serve(Mailing { template, table }, edit progress, file, time_limit)
 }
 
 // One reader's turn. It may stall first, and it quits after `quits_after` bytes.
@@ -62,7 +62,7 @@ fn read_all(visits: [Visit]) -> List<Text> {
 
 // The server's process, which closes its pipes however it ends.
 fn run_process() {
-  run_server() catch _ {}
+  run_server(none) catch _ {}
   Pipes.close_all()
 }
 

@@ -77,6 +77,11 @@ def test_a_command_that_needs_a_progress_file_is_refused_without_one_and_changes
             expect_refusal(marks, command.format(f"table --progress {typo}"), named=typo)
 
 
+def test_a_wrong_time_limit_is_refused_and_changes_nothing():
+    for marks, seconds in itertools.product(MARKS, ["0", "86401", "1.5", "-1", "''", "' 1'", ""]):
+        expect_refusal(marks, f"serve template table letters --time-limit {seconds}", "--time-limit")
+
+
 def test_a_look_with_no_progress_file_changes_nothing():
     looks = ["status template table", "show template table 1"]
     for look, typo in itertools.product(looks, NOT_FILES):

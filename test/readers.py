@@ -57,6 +57,11 @@ def report():
         return file.read()
 
 
+def log():
+    with open("log") as file:
+        return file.read()
+
+
 def marks():
     with open("table.progress") as file:
         return json.load(file)["marks"]
@@ -98,6 +103,13 @@ def take(reader, count):
 def read_letter():
     with connect() as reader:
         return reader.read()
+
+
+def connect_and_wait():
+    """Returns once this reader has a pipe to itself."""
+    reader = connect()
+    wait_until(lambda: os.stat(PIPE).st_ino != os.fstat(reader.fileno()).st_ino)
+    return reader
 
 
 def expect_end(server, exit_code=0):
@@ -150,8 +162,7 @@ def test_a_stalled_reader_keeps_its_turn_while_others_wait():
 
     waiting = []
     for _ in range(3):
-        waiting.append(connect())
-        wait_until(lambda: os.stat(PIPE).st_ino != os.fstat(waiting[-1].fileno()).st_ino)
+        waiting.append(connect_and_wait())
     assert select.select(waiting, [], [], 0.3)[0] == []
     assert "being read: m0" in run("status", "template", "table").stdout
     assert run("resend", "table", "m0").returncode == 1
@@ -559,6 +570,45 @@ def test_a_whole_large_mailing_can_be_put_back_in_line():
     assert run("status", "template", "table").stdout.count("to reprint: ") == count
     assert run("cancel", "table").stdout == f"{count} taken out of line\n"
     assert len(history()) == count and marks() == recorded
+
+
+def test_a_hung_reader_loses_its_turn_and_cannot_read_the_letter_later():
+    write("template", "Dear {{name}}")
+    write("table", "account,name\n101,Ann\n102,Bo\n")
+    server = start("--time-limit", "2")
+    began = time.monotonic()
+    hung = connect_and_wait()
+    assert read_letter() == b"Dear Ann"
+    assert 2 <= time.monotonic() - began < 3.5
+    assert read_letter() == b"Dear Bo"
+    expect_end(server)
+    assert hung.read() == b""
+    assert history() == ["1: 101", "2: 102"]
+    assert log() == (
+        "the reader of 101 ran out of time, so it's still first in line\n"
+        "handed over 101, 1 to go\n"
+        "handed over 102, 0 to go\n"
+    )
+
+
+def test_a_time_limit_changes_nothing_when_no_letter_is_in_line():
+    write("template", "Dear {{name}}, renew by {{due}}.\n")
+    write("table", "account,name,due\n101,Ann,1 May\n102,Bo,2 May\n")
+    write("table.progress", '{"id_column":"account","marks":{"101":"handed_over","102":"handed_over"}}')
+    expect_end(start("--time-limit", "1"))
+    assert report() == "2 handed over, 0 in line, 0 uncertain, 0 set aside\n" * 2
+
+    write("table", "account,name,due\n101,Ann,1 May\n102,Bo,2 May\n103,Cy,\n")
+    write("table.progress", '{"id_column":"account","marks":{"101":"handed_over","102":"offered"}}')
+    listing = (
+        "uncertain: 102 (line 3) may or may not have reached its reader\n"
+        "  See it with `show`, and then `confirm` it if it was printed, or `resend` it.\n"
+        "set aside: 103 (line 4) has no value for due\n"
+        "1 handed over, 0 in line, 1 uncertain, 1 set aside\n"
+    )
+    expect_end(start("--time-limit", "86400"), 3)
+    assert report() == listing * 2
+    assert run("status", "template", "table", "--time-limit", "30").stdout == listing
 
 
 def give_up(*_):
