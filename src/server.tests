@@ -61,8 +61,10 @@ fn read_all(visits: [Visit]) -> List<Text> {
 }
 
 // The server's process, which closes its pipes however it ends.
-fn run_process() {
-  run_server(none) catch _ {}
+fn run_process() { run_process_within(none) }
+
+fn run_process_within(time_limit: Duration?) {
+  run_server(time_limit) catch _ {}
   Pipes.close_all()
 }
 
@@ -71,8 +73,12 @@ test "each reader gets the next letter, and then the path is gone" {
   expect readings == ["Ann owes 5.", "Cy owes 70.", "Di owes 8."]
 }
 
-test "a letter is offered from the top until a reader takes all of it" (visits: List<Visit>) {
-  (_, readings) = tasks.all(run_process, () => read_all(visits))
+test "a letter is offered from the top until a reader takes all of it" (
+  visits: List<Visit>,
+  cuts_off_stalls: Bool,
+) {
+  time_limit: Duration? = if cuts_off_stalls { 150ms } else { none }
+  (_, readings) = tasks.all(() => run_process_within(time_limit), () => read_all(visits))
 
   var next = 0
   for reading in readings.filter(text => text != "") {
@@ -81,6 +87,48 @@ test "a letter is offered from the top until a reader takes all of it" (visits: 
   }
 
   expect next == letters.size
+}
+
+// Opens the pipe, takes `count` bytes, and hangs until the server has gone. Returns all that it
+// got.
+fn hang_after(count: Int) -> Text {
+  inode = Pipes.open() else panic("there's no pipe at the path")
+  var received = List<u8>()
+  while received.size < count {
+    received.extend(Pipes.read(inode, count - received.size) else break)
+    _ = tasks.sleep(10ms)
+  }
+
+  _ = tasks.sleep(1m)
+  while Pipes.read(inode, 99) is some(bytes) { received.extend(bytes) }
+  received.utf8_lossy()
+}
+
+test "each hung reader holds up the next for the limit, and waiting doesn't count" {
+  count = each(0, 3, 10)
+  (_, first, second, third) = tasks.all(
+    () => run_process_within(2s),
+    () => {
+      _ = tasks.sleep(1m)
+      hang_after(count)
+    },
+    () => {
+      _ = tasks.sleep(1m + 100ms)
+      hang_after(count)
+    },
+    () => {
+      _ = tasks.sleep(1m + 200ms)
+      began = Clock.monotonic()
+      inode = Pipes.open() else panic("there's no pipe at the path")
+      while Pipes.read(inode, 1) == "".bytes { _ = tasks.sleep(1ms) }
+      expect 3.8s <= Clock.monotonic() - began < 3.9s
+      Pipes.leave(inode)
+      read_all([])
+    },
+  )
+  expect first == letters[0].1[..count] and second == first
+  expect third == ["Ann owes 5.", "Cy owes 70.", "Di owes 8."]
+  expect Log.lines.count(line => line.contains("the reader of 1 ran out of time")) == 2
 }
 
 test "a run that's stopped leaves its place for the next" {
@@ -116,12 +164,17 @@ test "through crashes and a failing disk, a letter is read once or else is uncer
   reprints: List<Text> = each([], ["4", "3"])
   if not reprints.is_empty() { save_reprints(reprints) }
 
+  // With a limit, one reader runs out of time, and then wakes.
+  time_limit: Duration? = each(none, 150ms)
+  var visits: List<Visit> = [Visit {}, Visit { quits_after: 9 }]
+  if time_limit is not none { visits.push(Visit { stalls: true }) }
+
   var readings = simulate(
     () => tasks.cancel_when(
-      () => read_all([Visit {}, Visit { quits_after: 9 }]),
+      () => read_all(visits),
       () => sim.with_crashes(() => {
         Pipes.close_all()
-        run_process()
+        run_process_within(time_limit)
         _ = tasks.sleep(5s)  // The last reader finishes in this time.
       }),
     )

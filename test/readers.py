@@ -1,6 +1,7 @@
 #!/usr/bin/env python3
 """Tries the built program, $PROGRAM, with real pipes, awkward readers, signals and kills."""
 import contextlib
+import fcntl
 import itertools
 import json
 import os
@@ -609,6 +610,61 @@ def test_a_time_limit_changes_nothing_when_no_letter_is_in_line():
     expect_end(start("--time-limit", "86400"), 3)
     assert report() == listing * 2
     assert run("status", "template", "table", "--time-limit", "30").stdout == listing
+
+
+def test_taking_part_of_a_letter_buys_no_time_and_leaves_no_gap():
+    letters = write_mailing(1, repeats=2_000_000)
+    server = start("--time-limit", "1")
+    began = time.monotonic()
+    slow = connect_and_wait()
+    fcntl.fcntl(slow, fcntl.F_SETPIPE_SZ, 1 << 20)
+    received = bytearray()
+    while piece := slow.read(1):
+        received += piece
+    assert 1 <= time.monotonic() - began < 2.5
+    assert received != letters[0] and letters[0].startswith(received)
+    assert read_letter() == letters[0]
+    expect_end(server)
+
+
+def test_a_reader_that_wakes_as_its_time_runs_out_has_the_letter_or_none_of_it():
+    letters = write_mailing(7)
+    server = start("--time-limit", "1")
+    readings = []
+    for delay in [0.5, 0.995, 1, 1.005, 1.01, 1.02]:
+        with connect() as reader:
+            select.select([reader], [], [])
+            time.sleep(delay)
+            readings.append(reader.read())
+    assert readings[0] == letters[0]
+    while os.path.exists(PIPE):
+        readings.append(read_letter())
+    expect_end(server)
+    assert [reading for reading in readings if reading] == letters
+    assert log().count("ran out of time") == readings.count(b"")
+
+
+def test_a_reprint_that_runs_out_of_time_after_a_signal_is_still_awaited():
+    letters = write_mailing(1)
+    write("table.progress", '{"id_column":"id","marks":{},"history":[{"id":"m0"}]}')
+    server = start("--time-limit", "1")
+    hung = connect()
+    assert take(hung, 3) == letters[0][:3]
+    server.terminate()
+    expect_end(server, -signal.SIGTERM)
+    assert hung.read() == b"" and marks() == {}
+    assert report() == 2 * (
+        "to reprint: m0 (line 2)\n"
+        "0 handed over, 1 in line, 0 uncertain, 0 set aside\n"
+    )
+
+    # The limit lasted for that run.
+    server = start()
+    with connect() as reader:
+        time.sleep(1.5)
+        assert reader.read() == letters[0]
+    expect_end(server)
+    assert history() == ["1: m0", "2: m0, copy 2"]
 
 
 def give_up(*_):
