@@ -2,7 +2,7 @@
 import tasks
 import ./lobby { Lobby, takes_none_back }
 import ./pipes { PipeId, Pipes }
-import ./progress { Entry, Outcome, Progress, ProgressFile, only_sets }
+import ./progress { Entry, Outcome, Progress, ProgressFile, keeps_handed_over, only_sets }
 
 // How long a reader may take to finish its letter once the server has been told to stop.
 pub const grace = 3s
@@ -31,6 +31,7 @@ pub fn offer(
   // Only this letter is written, and only to this pipe.
   claim before transfer(sent, to, _, _) { sent == letter and to == pipe and not transfer called }
   claim never uses Pipes except [transfer]
+  claim before transfer(_, _, _, limit) { limit == time_limit }
 
   // Whatever the table of outcomes says, a letter that wasn't drained is never saved as handed
   // over, one whose reader quit or ran out of time is back in line, and one that a stop cut off is
@@ -78,6 +79,7 @@ pub fn offer(
     last save(_, saved) returned _ and identical(saved, progress)
   }
 
+  claim keeps_handed_over(old progress.marks, progress.marks)
   claim progress.id_column == old progress.id_column
   claim takes_none_back(old lobby, lobby)
 
@@ -96,6 +98,14 @@ fn save(file: ProgressFile, progress: Progress) {
   }
 
   tasks.uncanceled(forever, () => file.save(progress))
+}
+
+// Whether the limit has passed between the first look at the clock and the latest.
+spec fn is_overdue(time_limit: Duration?) -> Bool {
+  time_limit is some(limit)
+    and Clock.monotonic.calls.first()?.result is some(began)
+    and last Clock.monotonic returned now
+    and now >= began + limit
 }
 
 // Feeds the letter to the pipe until the reader has drained it, gone or run out of time.
@@ -127,6 +137,27 @@ fn transfer(letter: Letter, pipe: PipeId, edit lobby: Lobby, time_limit: Duratio
   // However long a reader stalls, its letter is only left uncertain if the server has been told to
   // stop.
   claim if succeeds and result == :interrupted { is_stopping returned true }
+
+  // Nothing is taken from a reader, and it doesn't lose its turn, until it has had all of its time.
+  claim before Pipes.take_back(from, max_bytes) {
+    from == pipe and max_bytes == letter.text.size and is_overdue(time_limit)
+  }
+
+  claim if succeeds and result == :out_of_time { is_overdue(time_limit) }
+
+  // And then it isn't waited for, however much of the letter it has been taking.
+  claim before pause(_) { not is_overdue(time_limit) }
+
+  // A letter that's to be offered again was taken back, and its reader can't have had all of it.
+  claim if succeeds and result == :out_of_time {
+    last Pipes.take_back returned :ok(unread)
+      and (unread > 0 or Pipes.write.calls.sum(call => call.result else 0) < letter.text.size)
+  }
+
+  // Nor does a pipe that the server emptied pass for one that its reader drained.
+  claim if succeeds and result == :drained {
+    every Pipes.take_back(_, _) returned taken { taken == :ok(0) }
+  }
 
   claim takes_none_back(old lobby, lobby)
 

@@ -22,6 +22,7 @@ import ./template { Template }
 
 // There's no way around the claims of `server.serve` and `handover.offer`.
 claim never uses Pipes.write except [handover.offer]
+claim never uses Pipes.take_back except [handover.offer]
 claim never uses Pipes.close except [server.serve]
 claim never uses Pipes.publish except [Lobby.open, Lobby.admit]
 claim never uses handover.offer except [server.serve]
@@ -191,6 +192,14 @@ fn serve(options: Options, template: cli.File, table: cli.File, pipe: cli.File) 
       or (last ProgressFile.load returned loaded
         and last Options.parse_mailing returned mailing
         and has_recorded_ids(mailing.table, loaded))
+  }
+
+  // Readers have the time that the clerk gave, and otherwise no limit.
+  claim before server.serve(_, _, _, limit) {
+    match options.time_limit {
+      some(seconds) => limit == 1s * seconds
+      none => limit is none
+    }
   }
 
   // The clerk is told what needs her before any letter goes out.

@@ -58,6 +58,9 @@ pub fn serve(mailing: Mailing, edit progress: Progress, file: ProgressFile, time
     last wait_for_turn returned none or none_in_line(mailing, mailing.table.recipients, progress)
   }
 
+  // Every reader has the same time.
+  claim before handover.offer(_, _, _, _, _, limit) { limit == time_limit }
+
   // Each offer has a newly given pipe.
   claim before handover.offer(_, pipe, _, _, _, _) {
     last wait_for_turn returned given
