@@ -72,7 +72,10 @@ pub FakePipes is Pipes {
 
   fn take_back(edit self, pipe: PipeId, max_bytes: Size) -> Pipes.take_back {
     may_fail("take_back") catch e { return :failed(e) }
-    edit target = @all[@held[pipe]]
+
+    // A simulation can deliver this call late, once the server has failed and its pipes are gone.
+    inode = @held.get(pipe) else return :failed(io.error("pipe", :missing))
+    edit target = @all[inode]
     if @reads_before_take_back { target.unread.clear() }
     count = min(max_bytes, target.unread.size)
     target.unread.remove_range(0, count)
