@@ -14,108 +14,7 @@ import tempfile
 import threading
 import time
 
-PROGRAM = os.environ["PROGRAM"]
-PIPE = "letters"
-STOP_SIGNALS = [signal.SIGINT, signal.SIGTERM, signal.SIGHUP]
-servers = []
-
-
-def write(path, text):
-    with open(path, "w") as file:
-        file.write(text)
-
-
-def write_mailing(count, repeats=1):
-    """Returns the letters. Every line names its recipient, so a scrap can be recognized."""
-    write("template", "To {{id}}:\n" + "renew, {{id}}\n" * repeats)
-    write("table", "id\n" + "".join(f"m{n}\n" for n in range(count)))
-    return [(f"To m{n}:\n" + f"renew, m{n}\n" * repeats).encode() for n in range(count)]
-
-
-def run(*arguments):
-    return subprocess.run([PROGRAM, *arguments], capture_output=True, text=True, timeout=60)
-
-
-def wait_until(condition):
-    deadline = time.monotonic() + 30
-    while not condition():
-        assert time.monotonic() < deadline, "waited too long"
-        time.sleep(0.002)
-
-
-def start(*options, launcher=()):
-    command = [*launcher, PROGRAM, "serve", "template", "table", PIPE, *options]
-    with open("report", "w") as out, open("log", "a") as log:
-        server = subprocess.Popen(command, stdout=out, stderr=log)
-    servers.append(server)
-    wait_until(lambda: os.path.exists(PIPE) or server.poll() is not None)
-    return server
-
-
-def report():
-    """What the latest server has printed so far."""
-    with open("report") as file:
-        return file.read()
-
-
-def log():
-    with open("log") as file:
-        return file.read()
-
-
-def marks():
-    with open("table.progress") as file:
-        return json.load(file)["marks"]
-
-
-def history():
-    ended = run("history", "table")
-    assert ended.returncode == 0, ended.stderr
-    return ended.stdout.splitlines()
-
-
-def connect():
-    return open(PIPE, "rb", buffering=0)
-
-
-def connect_at_once():
-    """Opens the pipe even if it has no writer."""
-    return open(os.open(PIPE, os.O_RDONLY | os.O_NONBLOCK), "rb", buffering=0)
-
-
-def make_pipe():
-    os.mkfifo(PIPE)
-    os.chmod(PIPE, 0o640)
-
-
-def is_taken_over():
-    """Whether the pipe from make_pipe has been made private."""
-    return stat.S_IMODE(os.stat(PIPE).st_mode) == 0o600
-
-
-def take(reader, count):
-    """Reads that many bytes and no more, unless the file ends first."""
-    received = b""
-    while len(received) < count and (piece := reader.read(count - len(received))):
-        received += piece
-    return received
-
-
-def read_letter():
-    with connect() as reader:
-        return reader.read()
-
-
-def connect_and_wait():
-    """Returns once this reader has a pipe to itself."""
-    reader = connect()
-    wait_until(lambda: os.stat(PIPE).st_ino != os.fstat(reader.fileno()).st_ino)
-    return reader
-
-
-def expect_end(server, exit_code=0):
-    assert server.wait(30) == exit_code, server.returncode
-    assert not os.path.lexists(PIPE) and not os.path.exists(PIPE + ".pipes")
+from harness import *
 
 
 def test_a_long_mailing_read_as_fast_as_possible():
@@ -667,26 +566,4 @@ def test_a_reprint_that_runs_out_of_time_after_a_signal_is_still_awaited():
     assert history() == ["1: m0", "2: m0, copy 2"]
 
 
-def give_up(*_):
-    raise TimeoutError("a reader is stuck")
-
-
-# If this script was started with a signal ignored, as in the background, a server would ignore it too.
-for stop in STOP_SIGNALS:
-    if signal.getsignal(stop) == signal.SIG_IGN:
-        signal.signal(stop, lambda *_: None)
-
-signal.signal(signal.SIGALRM, give_up)
-top = os.getcwd()
-for name, test in list(globals().items()):
-    if name.startswith("test_"):
-        os.chdir(tempfile.mkdtemp(dir=top))
-        began = time.monotonic()
-        signal.alarm(180)
-        try:
-            test()
-        finally:
-            for process in servers:
-                process.kill()
-                process.wait()
-        print(f"{name}: {time.monotonic() - began:.1f} s", flush=True)
+run_tests(globals())
