@@ -37,12 +37,12 @@ def wait_until(condition):
         time.sleep(0.002)
 
 
-def start(*options, launcher=()):
-    command = [*launcher, PROGRAM, "serve", "template", "table", PIPE, *options]
+def start(*options, launcher=(), pipe=PIPE):
+    command = [*launcher, PROGRAM, "serve", "template", "table", pipe, *options]
     with open("report", "w") as out, open("log", "a") as log:
         server = subprocess.Popen(command, stdout=out, stderr=log)
     servers.append(server)
-    wait_until(lambda: os.path.exists(PIPE) or server.poll() is not None)
+    wait_until(lambda: os.path.exists(pipe) or server.poll() is not None)
     return server
 
 
