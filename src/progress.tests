@@ -136,3 +136,95 @@ test "through any steps and restarts, reprints and entries match a model" (steps
     file.save(progress)
   }
 }
+
+type Month = jan | feb
+
+// What can happen around two mailings. Runs reach them by the links `current` and `link` too.
+type Event =
+  | start(Route)
+  | record(Who)
+  | end(Who)
+  | repoint_folder(Month)
+  | repoint_file(Month)
+  | swap_folders
+  | swap_files
+  | remove_lock(Month)
+
+type Route = direct | linked_folder | linked_file
+type Run { file: ProgressFile, progress: Progress, is_disturbed: Bool = false }
+
+fn Route.path(self) -> Path {
+  match self {
+    :direct => "jan/progress"
+    :linked_folder => "current/progress"
+    :linked_file => "link"
+  }
+}
+
+fn Month.folder(self) -> Path {
+  if self == :jan { "jan" } else { "feb" }
+}
+
+fn repoint(link: Path, target: Path) {
+  io.remove(link)
+  file_details.make_symlink(target, link)
+}
+
+fn swap_names(first: Path, second: Path) {
+  io.rename(first, "aside")
+  io.rename(second, first)
+  io.rename("aside", second)
+}
+
+test "whatever is moved or unlocked, each mailing has just what its runs recorded" (
+  first: Route,
+  events: List<Event>,
+) {
+  // A mailing is known by its id column, wherever its file goes.
+  var recorded = Map<Text, List<Entry>>(), runs = List<Run>()
+  for month in Month.all {
+    io.make_folders(month.folder())
+    fresh = Progress { id_column: month.name, marks: Map() }
+    io.save("{month.folder()}/progress", json.encode(fresh))
+    recorded[month.name] = []
+  }
+
+  repoint("current", "jan")
+  repoint("link", "jan/progress")
+  for at, event in [Event.start(first)] + events + [Event.record(1), Event.record(0)] {
+    match event {
+      :start(route) => {
+        var file = ProgressFile.open(route.path()) catch FileError.in_use { continue }
+        progress = file.load()
+        runs.push(Run { file, progress })
+      }
+      :record(who) => if who < runs.size {
+        edit run = runs[who]
+        run.progress.offer("{at}")
+        run.progress.settle("{at}", :drained)
+        mailing = run.progress.id_column else panic("the mailing has lost its id column")
+        {
+          run.file.save(run.progress)
+          recorded[mailing].push(Entry { id: "{at}" })
+        } catch _ {
+          expect runs.remove(who).is_disturbed
+        }
+      }
+      :end(who) => if who < runs.size { _ = runs.remove(who) }
+      :repoint_folder(month) => repoint("current", month.folder())
+      :repoint_file(month) => repoint("link", "{month.folder()}/progress")
+      :swap_folders => swap_names("jan", "feb")
+      :swap_files => swap_names("jan/progress", "feb/progress")
+      :remove_lock(month) => io.remove("{month.folder()}/progress.lock")
+    }
+
+    if event is not :start(_) | :record(_) | :end(_) {
+      for edit run in runs { run.is_disturbed = true }
+    }
+
+    found = Month.all.map(month => read_progress("{month.folder()}/progress"))
+    for mailing, entries in recorded {
+      expect found.any(saved => saved.id_column == mailing and saved.history == entries)
+    }
+  }
+}
