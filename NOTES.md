@@ -15,6 +15,7 @@ None.
 9. The history has exactly one entry for each handover, even after a crash, and no entry is ever changed, renumbered or lost.
 10. With a time limit, a hung reader holds up the next one for no longer than the limit, and a moment more.
 11. A reader that drains its letter within the time limit never loses its turn. Only a stop or a failure can end that turn sooner.
+12. No run overwrites what another has recorded.
 
 ## Other rules
 - Letters go out in the table's order. Readers that have to wait are served in the order that they came.
@@ -43,3 +44,4 @@ None.
 - A letter that awaits a reprint is still recorded, so it keeps the id column, and rule 7 applies. Without a row it goes on waiting, is in no total, and doesn't cause exit 3.
 - `cancel` counts every awaited reprint as handed over again, even one that's set aside or has no row, and adds no entry.
 - One server at a time can use a path or a progress file, even by a symbolic link to that file.
+- A run saves only while the progress file's path still leads to the lock that it holds, and the file is as that run last loaded or saved it. Otherwise it names the path and exits with 1. A server finds out at its next save, so the next reader gets nothing, and a letter that was being read is uncertain. A progress file that's only removed is put back by that save.

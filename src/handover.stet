@@ -18,7 +18,7 @@ pub fn offer(
   pipe: PipeId,
   edit lobby: Lobby,
   edit progress: Progress,
-  file: ProgressFile,
+  edit file: ProgressFile,
   time_limit: Duration?,
 ) -> Outcome {
   require not progress.marks.has(letter.id)
@@ -84,15 +84,15 @@ pub fn offer(
   claim takes_none_back(old lobby, lobby)
 
   progress.offer(letter.id)
-  save(file, progress)
+  save(edit file, progress)
   outcome = transfer(letter, pipe, edit lobby, time_limit)
   progress.settle(letter.id, outcome)
-  save(file, progress)
+  save(edit file, progress)
   outcome
 }
 
 // A signal mustn't cost the record of a letter.
-fn save(file: ProgressFile, progress: Progress) {
+fn save(edit file: ProgressFile, progress: Progress) {
   claim if succeeds {
     last ProgressFile.save(_, saved) returned _ and identical(saved, progress)
   }

@@ -13,11 +13,11 @@ fn offer_to(reader: concurrent fn(Inode)) -> Outcome { offer_within(none, reader
 
 fn offer_within(time_limit: Duration?, reader: concurrent fn(Inode)) -> Outcome {
   var lobby = Lobby.open(), progress = Progress.new()
-  file = ProgressFile.open("progress")
+  var file = ProgressFile.open("progress")
   inode = Pipes.open() else panic("there's no pipe at the path")
   pipe = lobby.next_turn() else panic("nobody is waiting")
   (outcome, _) = tasks.all(
-    () => offer(Letter { id: "ann", text }, pipe, edit lobby, edit progress, file, time_limit),
+    () => offer(Letter { id: "ann", text }, pipe, edit lobby, edit progress, edit file, time_limit),
     () => reader(inode),
   )
   outcome

@@ -220,7 +220,7 @@ fn serve(options: Options, template: cli.File, table: cli.File, pipe: cli.File) 
   inputs = read_inputs(template, table)
   check_pipe_folder(pipe)
 
-  file = ProgressFile.open(options.progress_path(table))
+  var file = ProgressFile.open(options.progress_path(table))
   var saved = file.load()
   mailing = options.parse_mailing(inputs, saved)
   if not options.rows_removed { check_recorded_ids(table, mailing, saved) }
@@ -230,7 +230,7 @@ fn serve(options: Options, template: cli.File, table: cli.File, pipe: cli.File) 
   file.save(saved)
   _ = report.print(mailing, saved)
   time_limit = options.time_limit.map(seconds => Duration.from_seconds(seconds))
-  serve_at(pipe.path(), mailing, edit saved, file, time_limit)
+  serve_at(pipe.path(), mailing, edit saved, edit file, time_limit)
 
   needs_clerk = report.print(mailing, saved)
   if needs_clerk { 3 } else { 0 }
@@ -241,7 +241,7 @@ fn serve_at(
   path: Path,
   mailing: Mailing,
   edit progress: Progress,
-  file: ProgressFile,
+  edit file: ProgressFile,
   time_limit: Duration?,
 ) {
   var provider = NamedPipes.open(path) catch io.Error { reason: :busy, .. } {
@@ -249,7 +249,7 @@ fn serve_at(
   }
 
   {
-    with Pipes = edit provider { server.serve(mailing, edit progress, file, time_limit) }
+    with Pipes = edit provider { server.serve(mailing, edit progress, edit file, time_limit) }
   } catch e {
     provider.shut_down()
     fail e
@@ -299,7 +299,7 @@ fn decide(options: Options, table: cli.File, id: Str, decision: Decision) -> u8 
       }
   }
 
-  file = ProgressFile.open(options.existing_progress_path(table))
+  var file = ProgressFile.open(options.existing_progress_path(table))
   var saved = file.load()
   if not saved.decide(id, decision) {
     fail Mistake { message: "no letter with the id \"{id}\" is uncertain" }
@@ -357,7 +357,7 @@ fn reprint(options: Options, table: cli.File, selection: Selection) -> u8 {
 
   claim if succeeds { ProgressFile.save returned _ }
 
-  file = ProgressFile.open(options.existing_progress_path(table))
+  var file = ProgressFile.open(options.existing_progress_path(table))
   var saved = file.load()
   ids = selection.ids_in(saved.history)
   count = saved.reprint(ids) catch refusal {
@@ -381,7 +381,7 @@ fn cancel(options: Options, table: cli.File) -> u8 {
 
   claim if succeeds { ProgressFile.save returned _ }
 
-  file = ProgressFile.open(options.existing_progress_path(table))
+  var file = ProgressFile.open(options.existing_progress_path(table))
   var saved = file.load()
   count = saved.cancel_reprints()
   file.save(saved)

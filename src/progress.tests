@@ -39,7 +39,7 @@ test "only a letter that's drained or confirmed gets an entry" {
 test "an older file's handed-over letters become entries once, in its order" {
   marks = `{"u":"uncertain","c":"handed_over","o":"offered","a":"handed_over"}`
   Fs.files["progress"] = copy "\{\"id_column\":\"account\",\"marks\":{marks}}".bytes
-  file = ProgressFile.open("progress")
+  var file = ProgressFile.open("progress")
   var progress = file.load()
   expect progress.id_column == "account"
   expect progress.history == [Entry { id: "c" }, Entry { id: "a" }]
@@ -51,10 +51,32 @@ test "an older file's handed-over letters become entries once, in its order" {
 }
 
 test "a missing file is a fresh start, and a damaged one isn't" {
-  file = ProgressFile.open("progress")
+  var file = ProgressFile.open("progress")
   expect file.load() == Progress.new()
   Fs.files["progress"] = copy each("", `{}`, `{"marks":{"1":"sent"}}`, `{"marks":{"1":`).bytes
   expect file.load() fails FileError.damaged(_)
+}
+
+test "a file that's removed during a run is put back, and one that's changed is left alone" {
+  var file = ProgressFile.open("progress"), progress = Progress.new()
+  progress.offer("ann")
+  file.save(progress)
+  io.remove("progress")
+  file.save(progress)
+  expect read_progress("progress") == progress
+
+  io.save("progress", "mine")
+  expect file.save(progress) fails FileError.changed("progress")
+  expect io.read_text("progress") == "mine"
+}
+
+test "a switch to a mailing that hasn't begun gives it no records" {
+  for month in Month.all { io.make_folders(month.folder()) }
+  repoint("current", "jan")
+  var file = ProgressFile.open("current/progress")
+  repoint("current", "feb")
+  expect file.save(Progress.new()) fails FileError.lock_lost("current/progress")
+  expect io.list_names("feb").is_empty()
 }
 
 test "only one process at a time can change the file" {
@@ -65,7 +87,7 @@ test "only one process at a time can change the file" {
 test "a link to the file is no way around its lock" {
   file_details.make_symlink("progress", "link")
   (held, other): (Path, Path) = each(("progress", "link"), ("link", "progress"))
-  file = ProgressFile.open(held)
+  var file = ProgressFile.open(held)
   expect ProgressFile.open(other) fails FileError.in_use
 
   var progress = Progress.new()
@@ -88,7 +110,7 @@ type Step =
   | cancel
 
 test "through any steps and restarts, reprints and entries match a model" (steps: List<Step>) {
-  file = ProgressFile.open("progress")
+  var file = ProgressFile.open("progress")
   var stages = List.filled(3, Stage.new), entries = List<Entry>()
   for step in [Step.serve(0, :drained), Step.serve(1, :drained)] + steps {
     var progress = file.load()

@@ -13,7 +13,12 @@ spec fn none_in_line(mailing: Mailing, recipients: [Recipient], progress: Progre
 }
 
 // Returns when no letter is left in line, or when it's canceled.
-pub fn serve(mailing: Mailing, edit progress: Progress, file: ProgressFile, time_limit: Duration?) {
+pub fn serve(
+  mailing: Mailing,
+  edit progress: Progress,
+  edit file: ProgressFile,
+  time_limit: Duration?,
+) {
   claim keeps_handed_over(old progress.marks, progress.marks)
 
   // No letter is offered that counts as handed over or uncertain, from an earlier run or this one.
@@ -126,7 +131,7 @@ pub fn serve(mailing: Mailing, edit progress: Progress, file: ProgressFile, time
 
       letter = Letter { id: recipient.id, text: mailing.template.fill(recipient.cells) }
       pipe = wait_for_turn(edit lobby) else return
-      outcome = handover.offer(letter, pipe, edit lobby, edit progress, file, time_limit)
+      outcome = handover.offer(letter, pipe, edit lobby, edit progress, edit file, time_limit)
       if outcome is not :abandoned | :out_of_time { left -= 1 }
 
       // A script that reopens the path at the end of its last letter should find it gone.

@@ -17,9 +17,9 @@ const letters: List<(Text, Text)> = [
 fn run_server(time_limit: Duration?) {
   table = Table.parse("id,name,fee\n1,Ann,5\n2,Bo,\n3,Cy,70\n4,Di,8\n")
   template = Template.parse(`{{name}} owes {{fee}}.`, table.columns)
-  file = ProgressFile.open("progress")
+  var file = ProgressFile.open("progress")
   var progress = file.load()
-  serve(Mailing { template, table }, edit progress, file, time_limit)
+  serve(Mailing { template, table }, edit progress, edit file, time_limit)
 }
 
 // One reader's turn. It may stall first, and it quits after `quits_after` bytes.
