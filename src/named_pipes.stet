@@ -44,6 +44,7 @@ pub fn NamedPipes.shut_down(take self) {
   tasks.uncanceled(forever, () => {
     @withdraw()
     _ = tasks.sleep(straggler_time)
+    @check_folder()
     remove_pipes_in(@folder)
     _ = io.remove_folder_if_empty(@folder)
   })
@@ -72,7 +73,19 @@ fn unlink(path: Path) {
   if removal is :failed(reason) { fail io.error(path, reason) }
 }
 
-fn NamedPipes.name_of(self, pipe: PipeId) -> Path { "{@folder}/{pipe}" }
+// If a folder above it has been switched, the private names may be another server's.
+fn NamedPipes.check_folder(self) {
+  found = file_details.metadata(@folder, follow: true)
+  if not is_same_file(found, file_details.metadata_of(@lock.file)) {
+    fail io.error(@folder, if found is none { :missing } else { :changed })
+  }
+}
+
+fn NamedPipes.name_of(self, pipe: PipeId) -> Path {
+  @check_folder()
+  "{@folder}/{pipe}"
+}
+
 fn NamedPipes.at_path(self) -> unix.Metadata? { file_details.metadata(@path, follow: false) }
 
 fn NamedPipes.is_ours(self, found: unix.Metadata?) -> Bool { is_same_file(found, @published) }

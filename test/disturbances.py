@@ -70,4 +70,18 @@ def test_a_second_servers_entries_are_kept_after_the_lock_file_is_removed():
     assert history() == ["1: m0", "2: m1", "3: m2"]
 
 
+def test_switching_the_pipes_folder_leaves_the_other_server_alone():
+    letters = write_mailing(2)
+    shell("mkdir jan feb; ln -s jan current")
+    january = start(pipe="current/letters")
+    february = start("--progress", "feb/progress", pipe="feb/letters")
+    with open("current/letters", "rb", buffering=0) as reader:
+        assert take(reader, 3) == letters[0][:3]
+        shell("ln -sfn feb current")
+        assert january.wait(30) == 1 and "current/letters" in log()
+    assert history() == []
+    assert [Path("feb/letters").read_bytes() for _ in letters] == letters
+    assert february.wait(30) == 0
+
+
 run_tests(globals())
