@@ -1,12 +1,15 @@
 #!/usr/bin/env python3
 """Changes things around the built program, $PROGRAM, while it serves."""
 import os
+import pty
 import subprocess
 import tempfile
+import time
 from pathlib import Path
 
 from harness import *
 
+CTRL_S, CTRL_Q = b"\x13", b"\x11"
 FEBRUARY = '{"id_column":"id","marks":{"104":"handed_over"},"history":[{"id":"104"}]}'
 
 
@@ -82,6 +85,30 @@ def test_switching_the_pipes_folder_leaves_the_other_server_alone():
     assert history() == []
     assert [Path("feb/letters").read_bytes() for _ in letters] == letters
     assert february.wait(30) == 0
+
+
+def start_reader(command):
+    reader = subprocess.Popen(command, shell=True, stdout=subprocess.PIPE)
+    servers.append(reader)
+    return reader
+
+
+def test_pausing_the_terminal_splits_no_letter():
+    letters = write_mailing(3)
+    keyboard, terminal = pty.openpty()
+    server = start("--time-limit", "2", stdout=terminal, stderr=terminal)
+    os.write(keyboard, CTRL_S)
+    time.sleep(0.2)
+    assert read_letter() == letters[0]
+
+    start_reader(f"exec < {PIPE}; head -c 8; exec sleep 60")
+    time.sleep(1)
+    cat = start_reader(f"exec cat {PIPE}")
+    time.sleep(0.2)
+    os.write(keyboard, CTRL_Q)
+    assert cat.communicate(timeout=30)[0] == letters[1]
+    assert read_letter() == letters[2]
+    expect_end(server)
 
 
 run_tests(globals())

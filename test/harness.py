@@ -37,10 +37,10 @@ def wait_until(condition):
         time.sleep(0.002)
 
 
-def start(*options, launcher=(), pipe=PIPE):
+def start(*options, launcher=(), pipe=PIPE, stdout=None, stderr=None):
     command = [*launcher, PROGRAM, "serve", "template", "table", pipe, *options]
     with open("report", "w") as out, open("log", "a") as log:
-        server = subprocess.Popen(command, stdout=out, stderr=log)
+        server = subprocess.Popen(command, stdout=stdout or out, stderr=stderr or log)
     servers.append(server)
     wait_until(lambda: os.path.exists(pipe) or server.poll() is not None)
     return server
