@@ -1,15 +1,21 @@
 #!/usr/bin/env python3
 """Changes things around the built program, $PROGRAM, while it serves."""
+import contextlib
+import itertools
 import os
 import pty
+import socket
 import subprocess
 import tempfile
+import termios
 import time
+import tty
 from pathlib import Path
 
 from harness import *
 
 CTRL_S, CTRL_Q = b"\x13", b"\x11"
+PRINTING_LOOP = "while [ -p letters ] && cat letters > letter && [ -s letter ]; do cat letter; done"
 FEBRUARY = '{"id_column":"id","marks":{"104":"handed_over"},"history":[{"id":"104"}]}'
 
 
@@ -109,6 +115,60 @@ def test_pausing_the_terminal_splits_no_letter():
     assert cat.communicate(timeout=30)[0] == letters[1]
     assert read_letter() == letters[2]
     expect_end(server)
+
+
+@contextlib.contextmanager
+def held_up(kind, printed):
+    """Gives an output that takes nothing until the block ends, and then adds it all to `printed`."""
+    if kind == "terminal":
+        ours, theirs = pty.openpty()
+        tty.setraw(theirs)
+        termios.tcflow(theirs, termios.TCOOFF)
+    else:
+        ours, theirs = os.pipe() if kind == "pager" else [end.detach() for end in socket.socketpair()]
+        os.set_blocking(theirs, False)
+        with contextlib.suppress(BlockingIOError):
+            while True:
+                os.write(theirs, bytes(4096))
+        os.set_blocking(theirs, True)
+
+    yield theirs
+
+    if kind == "terminal":
+        termios.tcflow(theirs, termios.TCOON)
+    os.close(theirs)
+    with contextlib.suppress(OSError):  # A terminal ends with an error.
+        while piece := os.read(ours, 65536):
+            printed += piece.lstrip(b"\0")
+
+
+def test_whatever_output_is_held_up_readers_are_kept_apart_and_all_of_it_arrives():
+    streams = [["stdout"], ["stderr"], ["stdout", "stderr"]]
+    for kind, held in itertools.product(["terminal", "pager", "socket"], streams):
+        os.chdir(tempfile.mkdtemp(dir="."))
+        letters = write_mailing(3)
+        # These rows are set aside, and make each report larger than a pipe.
+        write("table", Path("table").read_text() + "too,many\n" * 1000)
+        opening = run("status", "template", "table").stdout
+
+        printed = bytearray()
+        with held_up(kind, printed) as output:
+            server = start(**{stream: output for stream in held})
+            with connect_and_wait() as quitter:
+                assert take(quitter, 8) == letters[0][:8]
+                waiting = connect_and_wait()
+            assert waiting.read() == letters[0]
+            assert start_reader(PRINTING_LOOP).communicate(timeout=30)[0] == b"".join(letters[1:])
+        expect_end(server)
+
+        closing = run("status", "template", "table").stdout
+        messages = (
+            "the reader of m0 left early, so it's still first in line\n"
+            "handed over m0, 2 to go\nhanded over m1, 1 to go\nhanded over m2, 0 to go\n"
+        )
+        parts = [("stdout", opening), ("stderr", messages), ("stdout", closing)]
+        assert printed.decode() == "".join(text for stream, text in parts if stream in held)
+        assert report() + log() == "".join(text for stream, text in parts if stream not in held)
 
 
 run_tests(globals())
