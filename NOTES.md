@@ -32,6 +32,7 @@ None.
 - A letter that's drained into a reader's buffer is handed over, whatever the reader then does with it.
 - After SIGINT, SIGTERM or SIGHUP, the current reader has 3 seconds to finish. If it doesn't, its letter is uncertain, or stays in line if the time limit ran out first. Under `nohup`, SIGHUP stays ignored.
 - A stop or a crash may cut off a letter that's larger than a pipe holds (usually 64 KB). Its reader gets the beginning and then an end of file, and the letter is uncertain.
+- Letters go on while the server's output is held up. Its reports and messages wait in memory, in one order for both streams, and it exits once they're written. A kill loses them, and so does a stop if they're still held up 13 seconds later.
 - Only the server's user can read the pipe. Its private names are in the folder PIPE.pipes, so the server has to be able to write beside the path. It removes any pipe that it finds in that folder.
 - A pipe of that user's that's already at the path is taken over, along with any reader that's waiting on it, if it's empty and has no other name. A pipe that's removed is put back. Anything else at the path is left alone, and stops the server. So does moving or switching the folder that it's in.
 - `confirm`, `resend`, `history`, `reprint` and `cancel` need a progress file, and don't read the table. Without one they name it, exit with 2 and make no file. Nor does `serve` make any if it can't read the template or the table, or the pipe has no folder.

@@ -7,10 +7,12 @@ import error
 import io
 import sockets
 import system
+import tasks
 import ./handover
 import ./lobby { Lobby }
 import ./mailing { Mailing }
 import ./named_pipes { NamedPipes }
+import ./output { Backlog, Outbox }
 import ./pipes { Pipes }
 import ./progress {
   Decision, Entry, Progress, ProgressFile, keeps_entries, only_cancels, only_puts_back, only_sets,
@@ -202,7 +204,7 @@ fn serve(options: Options, template: cli.File, table: cli.File, pipe: cli.File) 
     }
   }
 
-  // The clerk is told what needs her before any letter goes out.
+  // The report of what needs the clerk is on its way before any letter goes out.
   claim before server.serve(mailing, start, _, _) {
     last report.print(listed, shown) returned _
       and identical(listed, mailing)
@@ -215,6 +217,10 @@ fn serve(options: Options, template: cli.File, table: cli.File, pipe: cli.File) 
       result == if mailing.needs_clerk(ended) { 3 } else { 0 }
     }
   }
+
+  // Nothing prints by a way that goes around the outbox.
+  claim never uses Stdout except [Console]
+  claim never uses Stderr except [Log]
 
   // These come first, since opening the progress file leaves a lock file beside it.
   inputs = read_inputs(template, table)
@@ -234,6 +240,20 @@ fn serve(options: Options, template: cli.File, table: cli.File, pipe: cli.File) 
 
   needs_clerk = report.print(mailing, saved)
   if needs_clerk { 3 } else { 0 }
+}
+
+// Letters go on while the output is held up, and the run ends once that has all been written.
+fn serve_and_print(options: Options, template: cli.File, table: cli.File, pipe: cli.File) -> u8 {
+  with Outbox = Backlog.new() {
+    (exit_code, _) = tasks.all(() => {
+      _closer = output.Closer.new()
+      with Console = output.Reports {}, Log = output.Messages {} {
+        serve(options, template, table, pipe)
+      }
+    }, output.deliver)
+
+    exit_code
+  }
 }
 
 // However it ends, no pipe is left for a reader to wait on.
@@ -406,7 +426,7 @@ fn run(options: Options) -> u8 {
   }
 
   match options.command {
-    :serve(template, table, pipe) => serve(options, template, table, pipe)
+    :serve(template, table, pipe) => serve_and_print(options, template, table, pipe)
     :status(template, table) => status(options, template, table)
     :show(template, table, id) => show(options, template, table, id)
     :confirm(table, id) => decide(options, table, id, :confirm)

@@ -4,6 +4,7 @@ import contextlib
 import itertools
 import os
 import pty
+import signal
 import socket
 import subprocess
 import tempfile
@@ -117,6 +118,14 @@ def test_pausing_the_terminal_splits_no_letter():
     expect_end(server)
 
 
+def read_output(end):
+    printed = b""
+    with contextlib.suppress(OSError):  # A terminal ends with an error.
+        while piece := os.read(end, 65536):
+            printed += piece
+    return printed
+
+
 @contextlib.contextmanager
 def held_up(kind, printed):
     """Gives an output that takes nothing until the block ends, and then adds it all to `printed`."""
@@ -137,9 +146,7 @@ def held_up(kind, printed):
     if kind == "terminal":
         termios.tcflow(theirs, termios.TCOON)
     os.close(theirs)
-    with contextlib.suppress(OSError):  # A terminal ends with an error.
-        while piece := os.read(ours, 65536):
-            printed += piece.lstrip(b"\0")
+    printed += read_output(ours).lstrip(b"\0")
 
 
 def test_whatever_output_is_held_up_readers_are_kept_apart_and_all_of_it_arrives():
@@ -159,7 +166,7 @@ def test_whatever_output_is_held_up_readers_are_kept_apart_and_all_of_it_arrives
                 waiting = connect_and_wait()
             assert waiting.read() == letters[0]
             assert start_reader(PRINTING_LOOP).communicate(timeout=30)[0] == b"".join(letters[1:])
-        expect_end(server)
+        expect_end(server, 3)
 
         closing = run("status", "template", "table").stdout
         messages = (
@@ -169,6 +176,34 @@ def test_whatever_output_is_held_up_readers_are_kept_apart_and_all_of_it_arrives
         parts = [("stdout", opening), ("stderr", messages), ("stdout", closing)]
         assert printed.decode() == "".join(text for stream, text in parts if stream in held)
         assert report() + log() == "".join(text for stream, text in parts if stream not in held)
+
+
+def test_a_report_that_is_held_up_partway_outlasts_a_stop():
+    for make_output in [os.pipe, pty.openpty]:
+        os.chdir(tempfile.mkdtemp(dir="."))
+        letters = write_mailing(2)
+        write("table", Path("table").read_text() + "too,many\n" * 1000)
+        ours, theirs = make_output()
+        server = start(stdout=theirs)
+        os.close(theirs)
+        assert read_letter() == letters[0]
+        server.terminate()
+        wait_until(lambda: not os.path.exists(PIPE + ".pipes"))
+
+        assert read_output(ours).count(b"set aside: ") == 2000
+        expect_end(server, -signal.SIGTERM)
+
+
+def test_a_report_that_cannot_be_written_does_not_pass_unnoticed():
+    write_mailing(0)
+    with open("/dev/full", "w") as full:
+        expect_end(start(stdout=full), 101)
+    assert "a report was lost" in log()
+
+    write_mailing(1)
+    ours, theirs = os.pipe()
+    os.close(ours)
+    expect_end(start(stdout=theirs), -signal.SIGPIPE)
 
 
 run_tests(globals())

@@ -1,0 +1,81 @@
+// Keeps what the server prints until it can be written. An ordinary print blocks every task while a
+// paused terminal or a pager holds it up, and readers that came meanwhile would share a pipe.
+import exec
+import io
+import net
+import system { LogLevel, LogRecord }
+import tasks
+
+pub data Line { text: Text, is_log: Bool }
+
+pub type Backlog { lines: List<Line> = [], is_closed: Bool = false, changed: tasks.Notify }
+pub type Collected = lines(List<Line>) | wait_for(tasks.Notify) | done
+
+pub shared port Outbox = Backlog { add, collect, close }
+
+// Closes the outbox when it's dropped.
+pub unique type Closer {} cleanup Outbox.close()
+
+pub fn Closer.new() -> Closer { Closer {} }
+
+pub fn Backlog.new() -> Backlog { Backlog { changed: tasks.Notify.new() } }
+
+pub fn Backlog.add(edit self, take line: Line) {
+  @lines.push(line)
+  @changed.wake_all()
+}
+
+pub fn Backlog.collect(edit self) -> Collected {
+  if not @lines.is_empty() { return :lines(replace(edit @lines, [])) }
+  if @is_closed { :done } else { :wait_for(@changed) }
+}
+
+pub fn Backlog.close(edit self) {
+  @is_closed = true
+  @changed.wake_all()
+}
+
+// These print into the outbox, which never waits.
+pub data Reports {}
+pub data Messages {}
+
+pub Reports is Console {
+  fn print(self, text: Str) { Outbox.add(Line { text, is_log: false }) }
+  fn line(self, line: LogLine) { Outbox.add(Line { text: Str(line), is_log: false }) }
+}
+
+pub Messages is Log {
+  fn line(self, line: LogLine) { Outbox.add(Line { text: Str(line), is_log: true }) }
+  fn record(self, record: LogRecord) { Outbox.add(Line { text: "{record}", is_log: true }) }
+  fn is_enabled(self, _level: LogLevel) -> Bool { true }
+}
+
+// Writes the outbox's lines in order, until it's closed and empty. A signal doesn't end that.
+pub fn deliver() {
+  stderr: net.ConnId? = if Exec.standard_stream(:error) is :ok(conn) { conn } else { none }
+  tasks.uncanceled(forever, () => {
+    loop {
+      match Outbox.collect() {
+        :lines(lines) => for batch in lines.chunks_by(line => line.is_log) { write(batch, stderr) }
+        :wait_for(change) => _ = change.wait()
+        :done => return
+      }
+    }
+  })
+}
+
+// A broken stream holds nothing up, so an ordinary print deals with it, as in any other command.
+fn write(batch: [Line], stderr: net.ConnId?) {
+  text = batch.map(line => "{line.text}\n").join("")
+  if not batch[0].is_log {
+    io.write_stdout(text) catch e {
+      if e.reason != :closed {
+        Outbox.add(Line { text: "a report was lost: {e}", is_log: true })
+      }
+
+      Stdout.write(text)
+    }
+  } else if not (stderr is some(conn) and Net.write(conn, text) is :sent) {
+    _ = Stderr.write(text)
+  }
+}
