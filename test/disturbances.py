@@ -206,4 +206,28 @@ def test_a_report_that_cannot_be_written_does_not_pass_unnoticed():
     expect_end(start(stdout=theirs), -signal.SIGPIPE)
 
 
+def test_a_pipe_that_is_moved_or_linked_gets_no_letter():
+    for give_name in [os.rename, os.link]:
+        os.chdir(tempfile.mkdtemp(dir="."))
+        write_mailing(1)
+        server = start()
+        give_name(PIPE, "other")
+        # An open that blocks would wait forever if the server had already gone.
+        reader = os.open("other", os.O_RDONLY | os.O_NONBLOCK)
+        os.set_blocking(reader, True)
+        assert os.read(reader, 8) == b""
+        expect_end(server, 1)
+        assert "second name" in log() and marks() == {} and os.path.exists("other")
+
+
+def test_a_symbolic_link_is_no_second_name():
+    letters = write_mailing(2)
+    server = start()
+    os.symlink(PIPE, "other")
+    with open("other", "rb", buffering=0) as quitter:
+        assert take(quitter, 8) == letters[0][:8]
+    assert [Path("other").read_bytes() for _ in letters] == letters
+    expect_end(server)
+
+
 run_tests(globals())
