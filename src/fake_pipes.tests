@@ -6,7 +6,12 @@ import ./pipes { PipeId, Pipes, UnsafePipe }
 // Small, so that a letter takes several writes.
 pub const capacity = 8
 
-data FakePipe { unread: List<u8> = [], readers: Int = 0, has_writer: Bool = true }
+data FakePipe {
+  unread: List<u8> = [],
+  readers: Int = 0,
+  has_writer: Bool = true,
+  has_other_name: Bool = false,
+}
 
 // An index into `all`. Unlike a PipeId, it outlasts a run of the server.
 pub type Inode = Int
@@ -56,6 +61,11 @@ pub FakePipes is Pipes {
     @all[@held[pipe]].readers > 0
   }
 
+  fn has_other_name(self, pipe: PipeId) -> Bool {
+    may_fail("has_other_name")
+    @all[@held[pipe]].has_other_name
+  }
+
   fn is_empty(self, pipe: PipeId) -> Bool {
     may_fail("is_empty")
     @all[@held[pipe]].unread.is_empty()
@@ -97,6 +107,7 @@ pub fn FakePipes.close_all(edit self) {
   @held.clear()
 }
 
+pub fn FakePipes.link(edit self, inode: Inode) { @all[inode].has_other_name = true }
 pub fn FakePipes.enter(edit self, inode: Inode) { @all[inode].readers += 1 }
 pub fn FakePipes.leave(edit self, inode: Inode) { @all[inode].readers -= 1 }
 

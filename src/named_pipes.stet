@@ -191,6 +191,14 @@ pub NamedPipes is Pipes {
     true
   }
 
+  fn has_other_name(self, pipe: PipeId) -> Bool fails io.Error {
+    // Asked second, this could miss a removed name that had just been counted among the links.
+    public = @at_path()
+    name = @name_of(pipe)
+    found = file_details.metadata(name, follow: false) else fail io.error(name, :missing)
+    found.links > if is_same_file(public, found) { 2 } else { 1 }
+  }
+
   fn is_empty(self, pipe: PipeId) -> Bool fails io.Error { not has_unread(@name_of(pipe)) }
 
   fn write(self, pipe: PipeId, bytes: [u8]) -> Size fails io.Error {

@@ -5,7 +5,7 @@ import io
 
 pub type PipeId = Int
 
-// Why a pipe that's already at the public path could give a reader scraps.
+// Why a pipe could give a reader scraps.
 pub type UnsafePipe =
   | not_empty       // those bytes would come before the first letter
   | has_other_name  // by that name, a reader could get back into the letter that it left
@@ -34,6 +34,9 @@ pub port Pipes {
   withdraw() fails io.Error
 
   has_reader(pipe: PipeId) -> Bool fails io.Error
+
+  // Whether it has a name besides its private one and the public path, as after `mv` or `ln`.
+  has_other_name(pipe: PipeId) -> Bool fails io.Error
 
   // Whether all that was written has been read.
   is_empty(pipe: PipeId) -> Bool fails io.Error

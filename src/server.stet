@@ -82,6 +82,12 @@ pub fn serve(
     every handover.offer(_, used, _, _, _, _) returned _ { used != pipe }
   }
 
+  // Nor has a reader any other way back in: since it left that path, it was found to have no name
+  // but its private one.
+  claim before handover.offer(_, pipe, _, _, _, _) {
+    after Pipes.publish(_) returned _ { Pipes.has_other_name(pipe) returned false }
+  }
+
   // A reader sees no end of file until its offer has returned, with the outcome saved.
   claim before Pipes.close(pipe) {
     last handover.offer(_, used, _, _, _, _) returned _ and used == pipe
