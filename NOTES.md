@@ -35,6 +35,7 @@ None.
 - Letters go on while the server's output is held up. Its reports and messages wait in memory, in one order for both streams, and it exits once they're written. A kill loses them, and so does a stop if they're still held up 13 seconds later.
 - Only the server's user can read the pipe. Its private names are in the folder PIPE.pipes, so the server has to be able to write beside the path. It removes any pipe that it finds in that folder.
 - A pipe of that user's that's already at the path is taken over, along with any reader that's waiting on it, if it's empty and has no other name. A pipe that's removed is put back. Anything else at the path is left alone, and stops the server. So does moving or switching the folder that it's in.
+- A pipe that's moved or hard-linked while it's served stops the server with 1, and no further letter is begun. A reader that already has its letter finishes its turn first, and if that ends the mailing, the run ends as usual. A symbolic link to the path does no harm.
 - `confirm`, `resend`, `history`, `reprint` and `cancel` need a progress file, and don't read the table. Without one they name it, exit with 2 and make no file. Nor does `serve` make any if it can't read the template or the table, or the pipe has no folder.
 - An entry is added to the history when a letter is drained or confirmed, and at no other time. In a progress file from before there was a history, each handed-over letter is a plain entry, in the file's order.
 - `history` changes nothing, and works while a server runs. `reprint` and `cancel` exit with 1 then, as `confirm` does.

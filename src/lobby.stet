@@ -34,6 +34,14 @@ pub spec fn takes_none_back(was: Lobby, now: Lobby) -> Bool {
   }
 }
 
+// The pipe has left the public path, and has since been found to have no other name.
+pub spec fn is_out_of_reach(pipe: PipeId) -> Bool {
+  last Pipes.publish(published) returned _
+    and published != pipe
+    and Pipes.has_other_name(pipe) returned false
+    and after Pipes.publish(_) returned _ { Pipes.has_other_name(pipe) returned false }
+}
+
 pub fn Lobby.open() -> Lobby {
   // The first reader's pipe is a new one, or was found to have nothing in it.
   claim before Pipes.publish(pipe) {
@@ -77,20 +85,30 @@ pub fn Lobby.admit(edit self) {
 
 // Gives out the pipe of the reader who has waited longest, for one letter.
 pub fn Lobby.next_turn(edit self) -> PipeId? {
-  // No pipe is given out twice, or while it's at the public path.
+  // No pipe is given out twice, or while a reader could open it.
   claim if succeeds and result is some(pipe) {
-    not (old self).has_given_out(pipe)
-      and @has_given_out(pipe)
-      and last Pipes.publish(published) returned _
-      and published != pipe
+    not (old self).has_given_out(pipe) and @has_given_out(pipe) and is_out_of_reach(pipe)
   }
 
   @admit()
+
+  // This isn't part of `admit`, where it would cut off a letter that's being read.
+  refuse_other_names(@behind + [@front])
 
   // The reader has to be seen after its pipe has left the front. One that was only seen before may
   // have gone, and be on its way back into the same pipe.
   at = try @find_behind(with_reader: true)
   @behind.remove(at)
+}
+
+fn refuse_other_names(held: [PipeId]) {
+  claim if succeeds {
+    every pipe in held { Pipes.has_other_name(pipe) returned false }
+  }
+
+  for pipe in held {
+    if Pipes.has_other_name(pipe) { fail UnsafePipe.has_other_name }
+  }
 }
 
 fn Lobby.find_behind(self, with_reader: Bool) -> Size? {

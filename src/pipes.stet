@@ -14,7 +14,8 @@ pub UnsafePipe is Shown {
   fn text(self) -> LogLine {
     match self {
       :not_empty => "another program has left something in the pipe, so remove the pipe first"
-      :has_other_name => "the pipe has a second name (a hard link), so remove the pipe first"
+      :has_other_name =>
+        "the pipe has a second name (a hard link, or it was moved), so remove the pipe first"
     }
   }
 }

@@ -1,6 +1,6 @@
 // Serves the letters that are in line, in the table's order, one to each reader.
 import ./handover { Letter }
-import ./lobby { Lobby, takes_none_back }
+import ./lobby { Lobby, is_out_of_reach, takes_none_back }
 import ./mailing { Mailing }
 import ./pipes { PipeId, Pipes }
 import ./progress { Outcome, Progress, ProgressFile, keeps_entries, keeps_handed_over }
@@ -84,9 +84,7 @@ pub fn serve(
 
   // Nor has a reader any other way back in: since it left that path, it was found to have no name
   // but its private one.
-  claim before handover.offer(_, pipe, _, _, _, _) {
-    after Pipes.publish(_) returned _ { Pipes.has_other_name(pipe) returned false }
-  }
+  claim before handover.offer(_, pipe, _, _, _, _) { is_out_of_reach(pipe) }
 
   // A reader sees no end of file until its offer has returned, with the outcome saved.
   claim before Pipes.close(pipe) {
@@ -121,6 +119,7 @@ pub fn serve(
     }
 
     while mailing.standing(recipient, progress) is :in_line {
+      invariant wait_for_turn.calls.size == handover.offer.calls.size
       invariant every id, mark in old progress.marks { progress.marks.get(id) == mark }
       invariant keeps_entries(old progress.history, progress.history)
       invariant Pipes.close.calls.size == handover.offer.calls.size
@@ -151,7 +150,7 @@ pub fn serve(
 fn wait_for_turn(edit lobby: Lobby) -> PipeId? {
   claim takes_none_back(old lobby, lobby)
   claim if succeeds and result is some(pipe) {
-    not (old lobby).has_given_out(pipe) and lobby.has_given_out(pipe)
+    not (old lobby).has_given_out(pipe) and lobby.has_given_out(pipe) and is_out_of_reach(pipe)
   }
 
   // However long nobody comes, the server only gives up if it's been told to stop.

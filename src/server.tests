@@ -2,6 +2,7 @@ import sim
 import system { FakeDisk, FakeLog }
 import tasks
 import ./fake_pipes { FakePipes }
+import ./pipes { UnsafePipe }
 import ./recipients { Table }
 import ./template { Template }
 
@@ -145,6 +146,28 @@ test "a run that's stopped leaves its place for the next" {
   expect first
   (_, readings) = tasks.all(run_process, () => read_all([]))
   expect readings == ["Cy owes 70.", "Di owes 8."]
+}
+
+test "a pipe that gains a name gets no letter, but one that's being read is finished" {
+  has_reader = each(false, true)
+  _ = tasks.all(
+    () => {
+      expect run_server(none) fails UnsafePipe.has_other_name
+      Pipes.close_all()
+    },
+    () => {
+      _ = tasks.sleep(1s)
+      expect visit(Visit { stalls: true }) == "Ann owes 5."
+    },
+    () => {
+      _ = tasks.sleep(1.1s)
+      Pipes.link(Pipes.at_path else panic("there's no pipe at the path"))
+      if has_reader { expect visit(Visit {}) == "" }
+    },
+  )
+
+  marks = ProgressFile.open("progress").load().marks
+  expect marks.size == 1 and marks["1"] == :handed_over
 }
 
 fn save_reprints(ids: [Text]) {
