@@ -523,3 +523,47 @@ test "the other commands accept a time limit, and ignore it" with scenarios {
     expect run_command("cancel m {option}") == prints("1 taken out of line")
   })
 }
+
+const three_members = "account,name,due\n101,Ann,1 May\n102,Bo,2 May\n103,Cy,3 May\n"
+
+fn id_refused() -> CommandResult {
+  mistake(
+    "--id names a column and not a letter, so it's only for serve, status and show (see --help)"
+  )
+}
+
+test "cancel with --id takes back no reprint" with scenarios {
+  after_a_jam(() => {
+    write_file("m", three_members)
+    entries = `{"id": "101"}, {"id": "102"}, {"id": "103"}`
+    write_file("m.progress", `{"id_column": "account", "marks": {}, "history": [` + entries + "]}")
+    expect run_command("cancel m --id 102") == id_refused()
+    expected = """
+      to reprint: 101 (line 2)
+      to reprint: 102 (line 3)
+      to reprint: 103 (line 4)
+      0 handed over, 3 in line, 0 uncertain, 0 set aside
+      """
+    expect run_command("status t m --id account") == prints(expected)
+  })
+}
+
+test "reprint and confirm with --id change no letter" with scenarios {
+  after_a_jam(() => {
+    write_file("m", three_members)
+    saved = `{"id_column": "account", `
+      + `"marks": {"101": "handed_over", "102": "handed_over", "103": "uncertain"}, `
+      + `"history": [{"id": "101"}, {"id": "102"}]}`
+    write_file("m.progress", saved)
+    expect run_command("reprint m --id 101 102") == id_refused()
+    expect run_command("confirm m 103 --id account") == id_refused()
+    expect run_command("history m --id 102") == id_refused()
+    expected = """
+      uncertain: 103 (line 4) may or may not have reached its reader
+        See it with `show`, and then `confirm` it if it was printed, or `resend` it.
+      2 handed over, 0 in line, 1 uncertain, 0 set aside
+      """
+    expect run_command("status t m") == prints(expected)
+    expect run_command("show t m 103 --id account") == prints("Dear Cy, renew by 3 May.")
+  })
+}
