@@ -82,6 +82,18 @@ def test_a_wrong_time_limit_is_refused_and_changes_nothing():
         expect_refusal(marks, f"serve template table letters --time-limit {seconds}", "--time-limit")
 
 
+def test_id_is_refused_wherever_it_stands_by_each_command_that_reads_no_table():
+    commands = ["confirm table 1", "resend table 1", "history table", "reprint table 2"]
+    commands += ["reprint table --from=1", "cancel table"]
+    # Here it has taken the place of the letter's id.
+    commands += ["confirm table", "resend table", "reprint table"]
+    for command, option in itertools.product(commands, ["--id 1", "--id id", "--id ''", "--id=-x"]):
+        words = command.split()
+        for at in range(len(words) + 1):
+            line = " ".join([*words[:at], option, *words[at:]])
+            expect_refusal(MARKS[-1], line, named="--id names a column and not a letter")
+
+
 def test_a_look_with_no_progress_file_changes_nothing():
     looks = ["status template table", "show template table 1"]
     for look, typo in itertools.product(looks, NOT_FILES):
