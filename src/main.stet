@@ -47,7 +47,7 @@ claim before ProgressFile.save(_, written) {
 
 // Serves the next personalized letter each time someone reads a named pipe.
 data Options {
-  id: Text?,             // the column that tells recipients apart, if it isn't the first
+  id: Text?,             // for serve, status and show: the column of ids, if not the first
   progress: cli.File?,   // where the place is saved, if it isn't in TABLE.progress
   rows_removed: Bool,    // serve even if some recorded ids are no longer in the table
   time_limit: Seconds?,  // how long each reader has to drain its letter
@@ -437,8 +437,27 @@ fn run(options: Options) -> u8 {
   }
 }
 
+fn refuse_id() -> u8 {
+  message: LogLine = "--id names a column and not a letter, so it's only for serve, status and show"
+  cli.report(cli.invalid("next-letter", message))
+}
+
+// `confirm TABLE --id 102` also lacks an operand, but the option is the mistake to point out.
+fn report_usage(e: cli.Error) -> u8 {
+  if e.command is "confirm" | "resend" | "history" | "reprint" | "cancel" {
+    for word in Env.args() {
+      if word == "--" { break }
+      if word.cut('=').0 == "--id" { return refuse_id() }
+    }
+  }
+
+  cli.report(e)
+}
+
 fn main() -> u8 {
-  options = cli.read<Options>("next-letter") catch e { return cli.report(e) }
+  options = cli.read<Options>("next-letter") catch e { return report_usage(e) }
+  reads_table = options.command is :serve(_, _, _) | :status(_, _) | :show(_, _, _)
+  if options.id is not none and not reads_table { return refuse_id() }
 
   // The margin beyond the reader's grace is for the last save.
   (exit_code, received) = sockets.until_signal([:int, :term, :hup], handover.grace + 10s, () => {

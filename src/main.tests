@@ -567,3 +567,10 @@ test "reprint and confirm with --id change no letter" with scenarios {
     expect run_command("show t m 103 --id account") == prints("Dear Cy, renew by 3 May.")
   })
 }
+
+test "after two dashes, --id is a letter's id" with scenarios {
+  after_a_jam(() => {
+    expect run_command("confirm m -- --id") == mistake(`no letter with the id "--id" is uncertain`)
+    expect run_command("confirm m -- --id 102").stderr.contains("too many arguments")
+  })
+}
