@@ -80,6 +80,16 @@ def test_a_second_servers_entries_are_kept_after_the_lock_file_is_removed():
     assert history() == ["1: m0", "2: m1", "3: m2"]
 
 
+def test_a_lock_file_that_is_left_over_or_missing_between_runs_is_harmless():
+    write_mailing(3)
+    shell("mkdir jan feb; touch jan/progress.lock")
+    write("jan/progress", '{"marks":{"m0":"handed_over","m1":"handed_over","m2":"handed_over"}}')
+    write("feb/table.progress", FEBRUARY)
+    expect_end(start("--progress", "jan/progress"))
+    assert report() == "3 handed over, 0 in line, 0 uncertain, 0 set aside\n" * 2
+    assert run("reprint", "feb/table", "--from", "1").stdout == "1 put back in line\n"
+
+
 def test_switching_the_pipes_folder_leaves_the_other_server_alone():
     letters = write_mailing(2)
     shell("mkdir jan feb; ln -s jan current")
