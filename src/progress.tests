@@ -1,4 +1,5 @@
 import system { FakeDisk }
+import tasks
 
 with Fs, Disk, FileInfo, FileControl = FakeDisk.new()
 
@@ -216,7 +217,14 @@ test "whatever is moved or unlocked, each mailing has just what its runs recorde
   for at, event in [Event.start(first)] + events + [Event.record(1), Event.record(0)] {
     match event {
       :start(route) => {
-        var file = ProgressFile.open(route.path()) catch FileError.in_use { continue }
+        // A refused run would otherwise try the lock a thousand times.
+        var file = tasks.limit_waits(
+          10ms,
+          () => ProgressFile.open(route.path()),
+        ) catch FileError.in_use {
+          continue
+        }
+
         progress = file.load()
         runs.push(Run { file, progress })
       }
