@@ -199,7 +199,11 @@ pub NamedPipes is Pipes {
     found.links > if is_same_file(public, found) { 2 } else { 1 }
   }
 
-  fn is_empty(self, pipe: PipeId) -> Bool fails io.Error { not has_unread(@name_of(pipe)) }
+  fn is_empty(self, pipe: PipeId) -> Bool fails io.Error {
+    if has_unread(@name_of(pipe)) { return false }
+    @check_folder()  // This answer hands a letter over, so it mustn't be about another's pipe.
+    true
+  }
 
   fn write(self, pipe: PipeId, bytes: [u8]) -> Size fails io.Error {
     match Net.write_some(@writers[pipe], bytes) {
