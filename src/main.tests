@@ -10,6 +10,18 @@ const members = "account,name,due\n1,Ann,May\n2,Bo,May\n3,,\n4,Di,June\n,Ed,June
 // What a server leaves if it crashes during Bo's letter.
 const crashed = `{"id_column":"account","marks":{"1":"handed_over","2":"offered"}}`
 
+// Runs `scene` on a machine that has the template t, the table m and, if it's given, m.progress.
+fn with_mailing(
+  template: Str = `{{name}}, renew by {{due}}.`,
+  table: Str = members,
+  saved: Str? = none,
+  scene: fn(),
+) {
+  var files: List<(Str, [u8])> = [("t", template), ("m", table)]
+  if saved is some(contents) { files.push(("m.progress", contents)) }
+  scenarios.run(main, autostart: false, files: files, scene)
+}
+
 fn after_a_crash(scene: fn()) {
   files: List<(Str, [u8])> = [
     ("t", `{{name}}, renew by {{due}}.`),
@@ -572,5 +584,63 @@ test "after two dashes, --id is a letter's id" with scenarios {
   after_a_jam(() => {
     expect run_command("confirm m -- --id") == mistake(`no letter with the id "--id" is uncertain`)
     expect run_command("confirm m -- --id 102").stderr.contains("too many arguments")
+  })
+}
+
+const renewal = "Dear \{\{name}}, renew by \{\{due}}.\n"
+const four_members = three_members + "104,Di,4 May\n"
+
+test "a letter has its values as they are, with their quotes, lines and braces" with scenarios {
+  lines = [`To \textbf{{{name}}}`, `{{ address }}`, `Note: {{note}}. Write {{}}due}} for a date.`]
+  table = """
+    account,name,address,note
+     101 ,"Lee, ""Ann""\","1 High St
+    York",\{\{name}}
+    102,Bo,  ,none
+
+    """
+  with_mailing(lines.join("\n") + "\n", table, () => {
+    expected = """
+      To \\textbf\{Lee, "Ann"}
+      1 High St
+      York
+      Note: \{\{name}}. Write \{\{due}} for a date.
+      """
+    expect run_command("show t m 101") == prints(expected)
+    expect run_command("show t m 102") == mistake("m: line 4 has no value for address")
+  })
+}
+
+test "two ids that differ only by spaces are the same id" with scenarios {
+  with_mailing(renewal, four_members + " 102,Ed,5 May\n", () => {
+    expect run_command("serve t m letters")
+      == mistake("m: lines 3 and 6 have the same id, 102. Mend one, or choose a column with --id")
+  })
+}
+
+test "a range counts each letter once, and not one that was resent" with scenarios {
+  saved = `{"id_column": "account", "marks": `
+    + `{"101": "offered", "102": "handed_over", "103": "handed_over", "104": "handed_over"}, `
+    + `"history": [{"id": "101"}, {"id": "102"}, {"id": "103"}, `
+    + `{"id": "102", "confirmed": true}, {"id": "104"}]}`
+  with_mailing(renewal, four_members, saved, () => {
+    expect run_command("resend m 101") == CommandResult {}
+    expect run_command("reprint m --from 1 --to 4") == prints("2 put back in line")
+    expected = """
+      to reprint: 101 (line 2)
+      to reprint: 103 (line 4)
+      to reprint: 102 (line 3)
+      1 handed over, 3 in line, 0 uncertain, 0 set aside
+      """
+    expect run_command("status t m") == prints(expected)
+    expect run_command("history m")
+      == prints("1: 101\n2: 102\n3: 103\n4: 102, copy 2, confirmed\n5: 104")
+  })
+}
+
+test "a progress file that's cut off inside a mark gets no report" with scenarios {
+  with_mailing(renewal, four_members, `{"id_column": "account", "marks": {"101": "hand`, () => {
+    ended = run_command("serve t m letters")
+    expect ended.exit_code == 1 and ended.stdout == "" and ended.stderr.contains("damaged")
   })
 }
