@@ -9,6 +9,9 @@ import sockets
 import system
 import tasks
 import ./handover
+import ./inputs {
+  Inputs, Mistake, check_pipe_folder, check_progress_exists, check_recorded_ids, has_recorded_ids,
+}
 import ./lobby { Lobby }
 import ./mailing { Mailing }
 import ./named_pipes { NamedPipes }
@@ -17,10 +20,8 @@ import ./pipes { Pipes }
 import ./progress {
   Decision, Entry, Progress, ProgressFile, keeps_entries, only_cancels, only_puts_back, only_sets,
 }
-import ./recipients { Table }
 import ./report
 import ./server
-import ./template { Template }
 
 // There's no way around the claims of `server.serve` and `handover.offer`.
 claim never uses Pipes.write except [handover.offer]
@@ -83,82 +84,8 @@ Options is cli.Cli {
 
 Selection is cli.Cli { ids as "ID", from as "--from N", to as "--to M" }
 
-// A mistake that the clerk can mend.
-data Mistake { message: Text }
-
 fn Options.progress_path(self, table: cli.File) -> Path {
   if @progress is some(file) { file.path() } else { "{table.path()}.progress" }
-}
-
-fn Options.existing_progress_path(self, table: cli.File) -> Path {
-  path = @progress_path(table)
-  if not progress.exists(path) {
-    fail Mistake { message: "the progress file {path} doesn't exist" }
-  }
-
-  path
-}
-
-// Records only make sense with the ids that they were saved under.
-fn id_column(chosen: Text?, progress: Progress) -> Text? {
-  if progress.marks.is_empty() and progress.history.is_empty() { return chosen }
-  saved = progress.id_column else return chosen
-  if chosen is some(name) and name != saved {
-    fail Mistake {
-      message: "this mailing began with the ids in \"{saved}\", so it has to keep them",
-    }
-  }
-
-  saved
-}
-
-data Input { file: cli.File, text: Text }
-data Inputs { table: Input, template: Input }
-
-fn read_input(file: cli.File) -> Input {
-  text = io.read_text(file.path()) catch e { fail Mistake { message: e.unquoted() } }
-  Input { file, text }
-}
-
-fn read_inputs(template: cli.File, table: cli.File) -> Inputs {
-  Inputs { table: read_input(table), template: read_input(template) }
-}
-
-fn parse_table(input: Input, ids: Text?) -> Table {
-  Table.parse(input.text, ids) catch e { fail Mistake { message: "{input.file}: {e}" } }
-}
-
-fn parse_template(input: Input, columns: [Text]) -> Template {
-  Template.parse(input.text, columns) catch e { fail Mistake { message: "{input.file}: {e}" } }
-}
-
-fn Options.parse_mailing(self, inputs: Inputs, saved: Progress) -> Mailing {
-  table = parse_table(inputs.table, id_column(@id, saved))
-  Mailing { template: parse_template(inputs.template, table.columns), table }
-}
-
-spec fn has_recorded_ids(table: Table, saved: Progress) -> Bool {
-  (every id, _ in saved.marks { table.has_id(id) })
-    and every entry in saved.history { table.has_id(entry.id) }
-}
-
-// A changed id looks just like a removed row, and its letter would go out again.
-fn check_recorded_ids(table: cli.File, mailing: Mailing, saved: Progress) {
-  lost = mailing.lost_ids(saved)
-  example = lost.first() else return
-  count = lost.size.with_noun("recorded id")
-  advice = "Restore the ids, or give --rows-removed"
-  fail Mistake { message: "{table} has no row for {count}, such as \"{example}\". {advice}" }
-}
-
-// Serving would make a missing folder, and wait there for a reader who never comes.
-fn check_pipe_folder(pipe: cli.File) {
-  // This isn't the pipe's own parent if its path ends in a slash.
-  pipes: system.Setting = "{pipe.setting()}.pipes"
-  folder = pipes.parent_folder()
-  if io.stat("{folder}")?.kind != :folder {
-    fail Mistake { message: "there's no folder {folder} to put the pipe in" }
-  }
 }
 
 fn serve(options: Options, template: cli.File, table: cli.File, pipe: cli.File) -> u8 {
@@ -192,7 +119,7 @@ fn serve(options: Options, template: cli.File, table: cli.File, pipe: cli.File) 
   claim before ProgressFile.save(_, _) {
     options.rows_removed
       or (last ProgressFile.load returned loaded
-        and last Options.parse_mailing returned mailing
+        and last Inputs.parse returned mailing
         and has_recorded_ids(mailing.table, loaded))
   }
 
@@ -223,12 +150,12 @@ fn serve(options: Options, template: cli.File, table: cli.File, pipe: cli.File) 
   claim never uses Stderr except [Log]
 
   // These come first, since opening the progress file leaves a lock file beside it.
-  inputs = read_inputs(template, table)
+  inputs = Inputs.read(template, table)
   check_pipe_folder(pipe)
 
   var file = ProgressFile.open(options.progress_path(table))
   var saved = file.load()
-  mailing = options.parse_mailing(inputs, saved)
+  mailing = inputs.parse(options.id, saved)
   if not options.rows_removed { check_recorded_ids(table, mailing, saved) }
   saved.id_column = mailing.table.id_column
 
@@ -287,7 +214,7 @@ fn status(options: Options, template: cli.File, table: cli.File) -> u8 {
   }
 
   saved = progress.look_at(options.progress_path(table))
-  _ = report.print(options.parse_mailing(read_inputs(template, table), saved), saved)
+  _ = report.print(Inputs.read(template, table).parse(options.id, saved), saved)
   0
 }
 
@@ -295,7 +222,7 @@ fn show(options: Options, template: cli.File, table: cli.File, id: Str) -> u8 {
   claim never uses ProgressFile.save
 
   saved = progress.look_at(options.progress_path(table))
-  mailing = options.parse_mailing(read_inputs(template, table), saved)
+  mailing = Inputs.read(template, table).parse(options.id, saved)
   recipient = mailing.table.find(id) else fail Mistake { message: "{table} has no id \"{id}\"" }
   if mailing.table.problem_with(recipient, mailing.template) is some(problem) {
     fail Mistake { message: "{table}: line {recipient.line} has {problem}" }
@@ -303,6 +230,12 @@ fn show(options: Options, template: cli.File, table: cli.File, id: Str) -> u8 {
 
   io.write_stdout(mailing.template.fill(recipient.cells))
   0
+}
+
+// The check comes first, since opening the progress file leaves a lock file beside it.
+fn open_existing(path: Path) -> ProgressFile {
+  check_progress_exists(path)
+  ProgressFile.open(path)
 }
 
 fn decide(options: Options, table: cli.File, id: Str, decision: Decision) -> u8 {
@@ -319,7 +252,7 @@ fn decide(options: Options, table: cli.File, id: Str, decision: Decision) -> u8 
       }
   }
 
-  var file = ProgressFile.open(options.existing_progress_path(table))
+  var file = open_existing(options.progress_path(table))
   var saved = file.load()
   if not saved.decide(id, decision) {
     fail Mistake { message: "no letter with the id \"{id}\" is uncertain" }
@@ -332,7 +265,9 @@ fn decide(options: Options, table: cli.File, id: Str, decision: Decision) -> u8 
 fn history(options: Options, table: cli.File) -> u8 {
   claim never uses files except [io.stat, io.read]
 
-  report.print_history(progress.read_history(options.existing_progress_path(table)))
+  path = options.progress_path(table)
+  check_progress_exists(path)
+  report.print_history(progress.read_history(path))
   0
 }
 
@@ -377,7 +312,7 @@ fn reprint(options: Options, table: cli.File, selection: Selection) -> u8 {
 
   claim if succeeds { ProgressFile.save returned _ }
 
-  var file = ProgressFile.open(options.existing_progress_path(table))
+  var file = open_existing(options.progress_path(table))
   var saved = file.load()
   ids = selection.ids_in(saved.history)
   count = saved.reprint(ids) catch refusal {
@@ -401,7 +336,7 @@ fn cancel(options: Options, table: cli.File) -> u8 {
 
   claim if succeeds { ProgressFile.save returned _ }
 
-  var file = ProgressFile.open(options.existing_progress_path(table))
+  var file = open_existing(options.progress_path(table))
   var saved = file.load()
   count = saved.cancel_reprints()
   file.save(saved)
