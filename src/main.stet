@@ -8,6 +8,7 @@ import io
 import sockets
 import system
 import tasks
+import ./command_line { Options, Selection }
 import ./handover
 import ./inputs {
   Inputs, Mistake, check_pipe_folder, check_progress_exists, check_recorded_ids, has_recorded_ids,
@@ -44,48 +45,6 @@ claim never uses Progress.cancel_reprints except [cancel]
 // No command changes, renumbers or loses an entry of the history.
 claim before ProgressFile.save(_, written) {
   last ProgressFile.load returned loaded and keeps_entries(loaded.history, written.history)
-}
-
-// Serves the next personalized letter each time someone reads a named pipe.
-data Options {
-  id: Text?,             // for serve, status and show: the column of ids, if not the first
-  progress: cli.File?,   // where the place is saved, if it isn't in TABLE.progress
-  rows_removed: Bool,    // serve even if some recorded ids are no longer in the table
-  time_limit: Seconds?,  // how long each reader has to drain its letter
-  command: Command,
-}
-
-type Seconds = Int where 1 <= it <= 86400
-
-type Command =
-  | serve(template: cli.File, table: cli.File, pipe: cli.File)  // serve the letters in line
-  | status(template: cli.File, table: cli.File)  // list the letters that need you
-  | show(template: cli.File, table: cli.File, id: Text)  // print a letter, without counting it
-  | confirm(table: cli.File, id: Text)  // count an uncertain letter as handed over
-  | resend(table: cli.File, id: Text)  // put an uncertain letter back in line
-  | history(table: cli.File)  // list the handovers, oldest first
-  | reprint(table: cli.File, Selection)  // put handed-over letters back in line
-  | cancel(table: cli.File)  // take back every awaited reprint
-
-data Selection {
-  ids: List<Text>,
-  from: Int?,  // in place of ids, the first entry of the history to reprint
-  to: Int?,    // the last entry to reprint, if it isn't the latest
-}
-  where to is none or from is not none, "--to needs --from",
-    ids.is_empty() != (from is none), "give either ids or --from, but not both"
-
-Options is cli.Cli {
-  id as "--id COLUMN",
-  progress as "--progress FILE",
-  time_limit as "--time-limit SECONDS",
-  command as "COMMAND"
-}
-
-Selection is cli.Cli { ids as "ID", from as "--from N", to as "--to M" }
-
-fn Options.progress_path(self, table: cli.File) -> Path {
-  if @progress is some(file) { file.path() } else { "{table.path()}.progress" }
 }
 
 fn serve(options: Options, template: cli.File, table: cli.File, pipe: cli.File) -> u8 {
@@ -271,11 +230,11 @@ fn history(options: Options, table: cli.File) -> u8 {
   0
 }
 
-fn Selection.ids_in(self, entries: [Entry]) -> List<Text> {
-  claim match @from {
-    none => succeeds and result == @ids
+fn selected_ids(selection: Selection, entries: [Entry]) -> List<Text> {
+  claim match selection.from {
+    none => succeeds and result == selection.ids
     some(first) => {
-      last = @to else entries.size
+      last = selection.to else entries.size
       succeeds == (1 <= first <= last <= entries.size)
         and if succeeds {
           result.size == last - first + 1
@@ -284,8 +243,8 @@ fn Selection.ids_in(self, entries: [Entry]) -> List<Text> {
     }
   }
 
-  first = @from else return @ids
-  last = @to else entries.size
+  first = selection.from else return selection.ids
+  last = selection.to else entries.size
   for number in [first, last] {
     if number < 1 or number > entries.size {
       fail Mistake { message: "the history has no entry {number}" }
@@ -303,7 +262,7 @@ fn reprint(options: Options, table: cli.File, selection: Selection) -> u8 {
   // It saves just the letters that were asked for, and only if all of them can be reprinted.
   claim before ProgressFile.save(_, written) {
     last ProgressFile.load returned loaded
-      and last Selection.ids_in(asked, entries) returned ids
+      and last selected_ids(asked, entries) returned ids
       and asked == selection
       and entries == loaded.history
       and only_puts_back(loaded, written, ids)
@@ -314,7 +273,7 @@ fn reprint(options: Options, table: cli.File, selection: Selection) -> u8 {
 
   var file = open_existing(options.progress_path(table))
   var saved = file.load()
-  ids = selection.ids_in(saved.history)
+  ids = selected_ids(selection, saved.history)
   count = saved.reprint(ids) catch refusal {
     message = match refusal {
       :uncertain(id) => "the letter with the id \"{id}\" is uncertain, so confirm or resend it"
@@ -372,27 +331,8 @@ fn run(options: Options) -> u8 {
   }
 }
 
-fn refuse_id() -> u8 {
-  message: LogLine = "--id names a column and not a letter, so it's only for serve, status and show"
-  cli.report(cli.invalid("next-letter", message))
-}
-
-// `confirm TABLE --id 102` also lacks an operand, but the option is the mistake to point out.
-fn report_usage(e: cli.Error) -> u8 {
-  if e.command is "confirm" | "resend" | "history" | "reprint" | "cancel" {
-    for word in Env.args() {
-      if word == "--" { break }
-      if word.cut('=').0 == "--id" { return refuse_id() }
-    }
-  }
-
-  cli.report(e)
-}
-
 fn main() -> u8 {
-  options = cli.read<Options>("next-letter") catch e { return report_usage(e) }
-  reads_table = options.command is :serve(_, _, _) | :status(_, _) | :show(_, _, _)
-  if options.id is not none and not reads_table { return refuse_id() }
+  options = command_line.read_options() catch e { return cli.report(e) }
 
   // The margin beyond the reader's grace is for the last save.
   (exit_code, received) = sockets.until_signal([:int, :term, :hup], handover.grace + 10s, () => {
