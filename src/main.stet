@@ -9,6 +9,8 @@ import sockets
 import system
 import tasks
 import ./command_line { Options, Selection }
+import ./commands/amend
+import ./commands/inspect
 import ./handover
 import ./inputs {
   Inputs, Mistake, check_pipe_folder, check_progress_exists, check_recorded_ids, has_recorded_ids,
@@ -36,11 +38,11 @@ claim never uses Progress.settle except [handover.offer]
 claim never uses server.serve except [serve]
 
 // Only the clerk settles an uncertain letter.
-claim never uses Progress.decide except [decide]
+claim never uses Progress.decide except [amend.decide]
 
 // Or puts a handed-over one back in line, or takes it out again.
-claim never uses Progress.reprint except [reprint]
-claim never uses Progress.cancel_reprints except [cancel]
+claim never uses Progress.reprint except [amend.reprint]
+claim never uses Progress.cancel_reprints except [amend.cancel]
 
 // No command changes, renumbers or loses an entry of the history.
 claim before ProgressFile.save(_, written) {
@@ -164,148 +166,9 @@ fn serve_at(
   provider.shut_down()
 }
 
-fn status(options: Options, template: cli.File, table: cli.File) -> u8 {
-  claim never uses ProgressFile.save
-  claim if succeeds {
-    last progress.look_at returned found
-      and last report.print(_, shown) returned _
-      and identical(shown, found)
-  }
-
-  saved = progress.look_at(options.progress_path(table))
-  _ = report.print(Inputs.read(template, table).parse(options.id, saved), saved)
-  0
-}
-
-fn show(options: Options, template: cli.File, table: cli.File, id: Str) -> u8 {
-  claim never uses ProgressFile.save
-
-  saved = progress.look_at(options.progress_path(table))
-  mailing = Inputs.read(template, table).parse(options.id, saved)
-  recipient = mailing.table.find(id) else fail Mistake { message: "{table} has no id \"{id}\"" }
-  if mailing.table.problem_with(recipient, mailing.template) is some(problem) {
-    fail Mistake { message: "{table}: line {recipient.line} has {problem}" }
-  }
-
-  io.write_stdout(mailing.template.fill(recipient.cells))
-  0
-}
-
-// The check comes first, since opening the progress file leaves a lock file beside it.
-fn open_existing(path: Path) -> ProgressFile {
-  check_progress_exists(path)
-  ProgressFile.open(path)
-}
-
-fn decide(options: Options, table: cli.File, id: Str, decision: Decision) -> u8 {
-  // It succeeds only once this decision, on this letter, has been saved, with no other change.
-  claim if succeeds {
-    last ProgressFile.load returned loaded
-      and loaded.marks.get(id) == :uncertain
-      and last ProgressFile.save(_, written) returned _
-      and only_sets(loaded.marks, written.marks, id, decision.mark)
-      and written.id_column == loaded.id_column
-      and written.history == match decision {
-        :confirm => loaded.history + [Entry { id, confirmed: true }]
-        :resend => loaded.history
-      }
-  }
-
-  var file = open_existing(options.progress_path(table))
-  var saved = file.load()
-  if not saved.decide(id, decision) {
-    fail Mistake { message: "no letter with the id \"{id}\" is uncertain" }
-  }
-
-  file.save(saved)
-  0
-}
-
-fn history(options: Options, table: cli.File) -> u8 {
-  claim never uses files except [io.stat, io.read]
-
-  path = options.progress_path(table)
-  check_progress_exists(path)
-  report.print_history(progress.read_history(path))
-  0
-}
-
-fn selected_ids(selection: Selection, entries: [Entry]) -> List<Text> {
-  claim match selection.from {
-    none => succeeds and result == selection.ids
-    some(first) => {
-      last = selection.to else entries.size
-      succeeds == (1 <= first <= last <= entries.size)
-        and if succeeds {
-          result.size == last - first + 1
-            and every at, id in result { id == entries[first + at - 1].id }
-        }
-    }
-  }
-
-  first = selection.from else return selection.ids
-  last = selection.to else entries.size
-  for number in [first, last] {
-    if number < 1 or number > entries.size {
-      fail Mistake { message: "the history has no entry {number}" }
-    }
-  }
-
-  if first > last {
-    fail Mistake { message: "--from {first} is above --to {last}" }
-  }
-
-  entries[first - 1..last].map(entry => entry.id)
-}
-
-fn reprint(options: Options, table: cli.File, selection: Selection) -> u8 {
-  // It saves just the letters that were asked for, and only if all of them can be reprinted.
-  claim before ProgressFile.save(_, written) {
-    last ProgressFile.load returned loaded
-      and last selected_ids(asked, entries) returned ids
-      and asked == selection
-      and entries == loaded.history
-      and only_puts_back(loaded, written, ids)
-      and every id in ids { loaded.can_reprint(id) }
-  }
-
-  claim if succeeds { ProgressFile.save returned _ }
-
-  var file = open_existing(options.progress_path(table))
-  var saved = file.load()
-  ids = selected_ids(selection, saved.history)
-  count = saved.reprint(ids) catch refusal {
-    message = match refusal {
-      :uncertain(id) => "the letter with the id \"{id}\" is uncertain, so confirm or resend it"
-      :never_handed_over(id) => "no letter with the id \"{id}\" has been handed over"
-    }
-
-    fail Mistake { message }
-  }
-
-  file.save(saved)
-  Console.line("{count} put back in line")
-  0
-}
-
-fn cancel(options: Options, table: cli.File) -> u8 {
-  claim before ProgressFile.save(_, written) {
-    last ProgressFile.load returned loaded and only_cancels(loaded, written)
-  }
-
-  claim if succeeds { ProgressFile.save returned _ }
-
-  var file = open_existing(options.progress_path(table))
-  var saved = file.load()
-  count = saved.cancel_reprints()
-  file.save(saved)
-  Console.line("{count} taken out of line")
-  0
-}
-
 fn run(options: Options) -> u8 {
   // No letter is confirmed or resent unless that's what the clerk asked for.
-  claim before decide(_, _, id, decision) {
+  claim before amend.decide(_, _, id, decision) {
     match options.command {
       :confirm(_, asked) => id == asked and decision == :confirm
       :resend(_, asked) => id == asked and decision == :resend
@@ -314,20 +177,20 @@ fn run(options: Options) -> u8 {
   }
 
   // Nor is one reprinted, or a reprint taken back.
-  claim before cancel(_, _) { options.command is :cancel(_) }
-  claim before reprint(_, _, selection) {
+  claim before amend.cancel(_, _) { options.command is :cancel(_) }
+  claim before amend.reprint(_, _, selection) {
     options.command is :reprint(_, asked) and selection == asked
   }
 
   match options.command {
     :serve(template, table, pipe) => serve_and_print(options, template, table, pipe)
-    :status(template, table) => status(options, template, table)
-    :show(template, table, id) => show(options, template, table, id)
-    :confirm(table, id) => decide(options, table, id, :confirm)
-    :resend(table, id) => decide(options, table, id, :resend)
-    :history(table) => history(options, table)
-    :reprint(table, selection) => reprint(options, table, selection)
-    :cancel(table) => cancel(options, table)
+    :status(template, table) => inspect.status(options, template, table)
+    :show(template, table, id) => inspect.show(options, template, table, id)
+    :confirm(table, id) => amend.decide(options, table, id, :confirm)
+    :resend(table, id) => amend.decide(options, table, id, :resend)
+    :history(table) => inspect.history(options, table)
+    :reprint(table, selection) => amend.reprint(options, table, selection)
+    :cancel(table) => amend.cancel(options, table)
   }
 }
 
