@@ -6,33 +6,32 @@ import net
 import system { LogLevel, LogRecord }
 import tasks
 
-pub data Line { text: Text, is_log: Bool }
+const outbox_changed = tasks.Notify.new()
 
-pub type Backlog { lines: List<Line> = [], is_closed: Bool = false, changed: tasks.Notify }
-pub type Collected = lines(List<Line>) | wait_for(tasks.Notify) | done
+data Line { text: Text, is_log: Bool }
 
-pub shared port Outbox = Backlog { add, collect, close }
+type OutboxState { lines: List<Line> = [], is_closed: Bool = false }
+type Collected = lines(List<Line>) | nothing_yet | done
+
+shared port Outbox = OutboxState { add, collect, close }
+default Outbox = OutboxState {}
 
 // Closes the outbox when it's dropped.
-pub unique type Closer {} cleanup Outbox.close()
+unique type Closer {} cleanup Outbox.close()
 
-pub fn Closer.new() -> Closer { Closer {} }
-
-pub fn Backlog.new() -> Backlog { Backlog { changed: tasks.Notify.new() } }
-
-pub fn Backlog.add(edit self, take line: Line) {
+fn OutboxState.add(edit self, take line: Line) {
   @lines.push(line)
-  @changed.wake_all()
+  outbox_changed.wake_all()
 }
 
-pub fn Backlog.collect(edit self) -> Collected {
+fn OutboxState.collect(edit self) -> Collected {
   if not @lines.is_empty() { return :lines(replace(edit @lines, [])) }
-  if @is_closed { :done } else { :wait_for(@changed) }
+  if @is_closed { :done } else { :nothing_yet }
 }
 
-pub fn Backlog.close(edit self) {
+fn OutboxState.close(edit self) {
   @is_closed = true
-  @changed.wake_all()
+  outbox_changed.wake_all()
 }
 
 // These print into the outbox, which never waits.
@@ -50,14 +49,25 @@ pub Messages is Log {
   fn is_enabled(self, _level: LogLevel) -> Bool { true }
 }
 
+// Runs `work` while another task writes out what it puts in the outbox. However `work` ends, this
+// waits until all of that has been written.
+pub fn deliver_during<E>(work: concurrent fn() -> u8 fails E) -> u8 {
+  (exit_code, _) = tasks.all(() => {
+    _closer = Closer {}
+    work()
+  }, deliver)
+
+  exit_code
+}
+
 // Writes the outbox's lines in order, until it's closed and empty. A signal doesn't end that.
-pub fn deliver() {
+fn deliver() {
   stderr: net.ConnId? = if Exec.standard_stream(:error) is :ok(conn) { conn } else { none }
   tasks.uncanceled(forever, () => {
     loop {
       match Outbox.collect() {
         :lines(lines) => for batch in lines.chunks_by(line => line.is_log) { write(batch, stderr) }
-        :wait_for(change) => _ = change.wait()
+        :nothing_yet => _ = outbox_changed.wait()
         :done => return
       }
     }

@@ -13,7 +13,7 @@ spec fn none_in_line(mailing: Mailing, recipients: [Recipient], progress: Progre
 }
 
 // Returns when no letter is left in line, or when it's canceled.
-pub fn serve(
+pub fn offer_letters(
   mailing: Mailing,
   edit progress: Progress,
   edit file: ProgressFile,

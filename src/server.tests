@@ -20,7 +20,7 @@ fn run_server(time_limit: Duration?) {
   template = Template.parse(`{{name}} owes {{fee}}.`, table.columns)
   var file = ProgressFile.open("progress")
   var progress = file.load()
-  serve(Mailing { template, table }, edit progress, edit file, time_limit)
+  offer_letters(Mailing { template, table }, edit progress, edit file, time_limit)
 }
 
 // One reader's turn. It may stall first, and it quits after `quits_after` bytes.
