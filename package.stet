@@ -5,4 +5,4 @@ limits src/main.stet
   // The pipes and the progress are kept beside the paths that are given, as in PIPE.pipes, and no
   // narrower line covers such names. No path ever comes from the template or the table.
   may edit anything
-  only src/inputs, src/named_pipes, src/progress may use files
+  only src/inputs, src/named_pipes, src/progress_file may use files

@@ -2,7 +2,8 @@
 import tasks
 import ./lobby { Lobby, takes_none_back }
 import ./pipes { PipeId, Pipes }
-import ./progress { Entry, Outcome, Progress, ProgressFile, keeps_handed_over, only_sets }
+import ./progress { Entry, Outcome, Progress, keeps_handed_over, only_sets }
+import ./progress_file { ProgressFile }
 
 // How long a reader may take to finish its letter once the server has been told to stop.
 pub const grace = 3s

@@ -4,6 +4,7 @@ import io
 import system
 import ./mailing { Mailing }
 import ./progress { Progress }
+import ./progress_file
 import ./recipients { Table }
 import ./template { Template }
 
@@ -75,7 +76,7 @@ pub fn check_pipe_folder(pipe: cli.File) {
 }
 
 pub fn check_progress_exists(path: Path) {
-  if not progress.exists(path) {
+  if not progress_file.exists(path) {
     fail Mistake { message: "the progress file {path} doesn't exist" }
   }
 }

@@ -14,7 +14,8 @@ import ./handover
 import ./inputs { Mistake }
 import ./lobby { Lobby }
 import ./pipes { Pipes }
-import ./progress { Progress, ProgressFile, keeps_entries }
+import ./progress { Progress, keeps_entries }
+import ./progress_file { ProgressFile }
 import ./server
 
 // There's no way around the claims of `server.offer_letters` and `handover.offer`.
@@ -27,6 +28,9 @@ claim never uses Progress.settle except [handover.offer]
 
 // Nor around those of `serve.resume_mailing`.
 claim never uses server.offer_letters except [serve.resume_mailing]
+
+// An older file gains its entries as it's read, and at no other time.
+claim never uses Progress.upgrade except [progress_file.decode]
 
 // Only the clerk settles an uncertain letter.
 claim never uses Progress.decide except [amend.decide]

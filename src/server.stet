@@ -3,7 +3,8 @@ import ./handover { Letter }
 import ./lobby { Lobby, is_out_of_reach, takes_none_back }
 import ./mailing { Mailing }
 import ./pipes { PipeId, Pipes }
-import ./progress { Outcome, Progress, ProgressFile, keeps_entries, keeps_handed_over }
+import ./progress { Outcome, Progress, keeps_entries, keeps_handed_over }
+import ./progress_file { ProgressFile }
 import ./recipients { Recipient }
 
 spec fn none_in_line(mailing: Mailing, recipients: [Recipient], progress: Progress) -> Bool {

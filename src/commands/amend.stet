@@ -2,7 +2,8 @@
 import cli
 import /src/command_line { Options, Selection }
 import /src/inputs { Mistake, check_progress_exists }
-import /src/progress { Decision, Entry, ProgressFile, only_cancels, only_puts_back, only_sets }
+import /src/progress { Decision, Entry, only_cancels, only_puts_back, only_sets }
+import /src/progress_file { ProgressFile }
 
 // `confirm` and `resend`.
 pub fn decide(options: Options, table: cli.File, id: Str, decision: Decision) -> u8 {

@@ -8,7 +8,8 @@ import /src/mailing { Mailing }
 import /src/named_pipes { NamedPipes }
 import /src/output
 import /src/pipes { Pipes }
-import /src/progress { Progress, ProgressFile }
+import /src/progress { Progress }
+import /src/progress_file { ProgressFile }
 import /src/report
 import /src/server
 
