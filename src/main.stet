@@ -29,7 +29,8 @@ claim never uses Progress.settle except [handover.offer]
 // Nor around those of `serve.resume_mailing`.
 claim never uses server.offer_letters except [serve.resume_mailing]
 
-// An older file gains its entries as it's read, and at no other time.
+// Only as a file is read does an unfinished offer become uncertain, or an older file gain entries.
+claim never uses Progress.recover except [progress_file.decode]
 claim never uses Progress.upgrade except [progress_file.decode]
 
 // Only the clerk settles an uncertain letter.

@@ -64,9 +64,7 @@ pub fn ProgressFile.load(edit self) -> Progress {
   }
 
   @known = Snapshot { bytes: read_if_there(@path) }
-  var progress = decode(@known.bytes)
-  progress.recover()
-  progress
+  decode(@known.bytes, :ended)
 }
 
 pub fn ProgressFile.save(edit self, progress: Progress) {
@@ -124,12 +122,10 @@ pub fn look_at(path: Path) -> Progress {
 
   lock_file = lock_path(path)
   _lock = io.lock(lock_file, 0s, shared: true) catch io.Error { reason: :busy, .. } {
-    return read_progress(path)
+    return decode(read_if_there(path), :may_be_running)
   }
 
-  var progress = read_progress(path)
-  progress.recover()
-  progress
+  decode(read_if_there(path), :ended)
 }
 
 // This needs no lock, since a save replaces the whole file at once, and an offer has no entry.
@@ -138,28 +134,28 @@ pub fn read_history(path: Path) -> List<Entry> {
     if has_read(saved) { succeeds and result == upgraded(saved).history }
   }
 
-  read_progress(path).history
+  decode(read_if_there(path), :may_be_running).history
 }
 
 // A save follows a link, so the lock is beside the file that the link leads to.
 fn lock_path(path: Path) -> Path { "{file_details.resolve_link(path)}.lock" }
 
-fn read_progress(path: Path) -> Progress {
-  claim every saved: Progress {
-    if has_read(saved) { succeeds and identical(result, upgraded(saved)) }
-  }
-
-  decode(read_if_there(path))
-}
-
 fn read_if_there(path: Path) -> List<u8>? {
   io.read(path) catch io.Error { reason: :missing, .. } { return none }
 }
 
-fn decode(contents: List<u8>?) -> Progress {
+// The run that saved a file. It's only known to have ended while we hold the file's lock.
+type LastRun = ended | may_be_running
+
+// Every reading of the file comes through here. If the last run has ended, an offer that it left
+// can never finish, so that letter becomes uncertain.
+fn decode(contents: List<u8>?, last_run: LastRun) -> Progress {
   claim every saved: Progress {
     if contents is some(found) and stands_for(found, saved) {
-      succeeds and identical(result, upgraded(saved))
+      succeeds and match last_run {
+        :ended => is_recovered(upgraded(saved), result)
+        :may_be_running => identical(result, upgraded(saved))
+      }
     }
   }
 
@@ -167,5 +163,6 @@ fn decode(contents: List<u8>?) -> Progress {
   saved = contents else return Progress.new()
   var progress = json.decode_saved<Progress>(saved) catch e { fail FileError.damaged(e) }
   progress.upgrade()
+  if last_run == :ended { progress.recover() }
   progress
 }

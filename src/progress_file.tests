@@ -3,6 +3,8 @@ import tasks
 
 with Fs, Disk, FileInfo, FileControl = FakeDisk.new()
 
+fn as_saved(path: Path) -> Progress { decode(read_if_there(path), :may_be_running) }
+
 test "an older file's handed-over letters become entries once, in its order" {
   marks = `{"u":"uncertain","c":"handed_over","o":"offered","a":"handed_over"}`
   Fs.files["progress"] = copy "\{\"id_column\":\"account\",\"marks\":{marks}}".bytes
@@ -30,7 +32,7 @@ test "a file that's removed during a run is put back, and one that's changed is 
   file.save(progress)
   io.remove("progress")
   file.save(progress)
-  expect read_progress("progress") == progress
+  expect as_saved("progress") == progress
 
   io.save("progress", "mine")
   expect file.save(progress) fails FileError.changed("progress")
@@ -159,7 +161,7 @@ test "whatever is moved or unlocked, each mailing has just what its runs recorde
       for edit run in runs { run.is_disturbed = true }
     }
 
-    found = Month.all.map(month => read_progress("{month.folder()}/progress"))
+    found = Month.all.map(month => as_saved("{month.folder()}/progress"))
     for mailing, entries in recorded {
       expect found.any(saved => saved.id_column == mailing and saved.history == entries)
     }
