@@ -100,8 +100,15 @@ pub fn Progress.settle(edit self, id: Str, outcome: Outcome) {
   claim only_sets(old @marks, @marks, id, outcome.mark)
   claim @history == if outcome == :drained { old @history + [Entry { id }] } else { old @history }
 
-  if outcome == :drained { @history.push(Entry { id }) }
-  if outcome.mark is some(mark) { @marks[id] = mark } else { @marks.swap_remove(id) }
+  @record(id, outcome.mark, confirmed: false)
+}
+
+// Gives an offered or uncertain letter its new mark, and an entry if that hands it over.
+fn Progress.record(edit self, id: Str, new_mark: Mark?, confirmed: Bool) {
+  require @marks.get(id) is some(:offered | :uncertain)
+
+  if new_mark == :handed_over { @history.push(Entry { id, confirmed }) }
+  if new_mark is some(mark) { @marks[id] = mark } else { @marks.swap_remove(id) }
 }
 
 // A file from before there was a history has a plain entry for each handed-over letter, in order.
@@ -161,8 +168,7 @@ pub fn Progress.decide(edit self, id: Str, decision: Decision) -> Bool {
     }
 
   if @marks.get(id) != :uncertain { return false }
-  if decision == :confirm { @history.push(Entry { id, confirmed: true }) }
-  if decision.mark is some(mark) { @marks[id] = mark } else { @marks.swap_remove(id) }
+  @record(id, decision.mark, confirmed: true)
   true
 }
 
