@@ -42,7 +42,7 @@ pub fn offer(
   }
 
   claim if succeeds and result == :drained { progress.marks.get(letter.id) == :handed_over }
-  claim if succeeds and result is :abandoned | :out_of_time { not progress.marks.has(letter.id) }
+  claim if succeeds and result.is_lost_turn() { not progress.marks.has(letter.id) }
   claim if succeeds and result == :interrupted { progress.marks.get(letter.id) == :uncertain }
 
   // What's saved is what happened.

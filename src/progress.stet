@@ -95,6 +95,9 @@ pub table Outcome | mark: Mark? {
   interrupted     | :uncertain
 }
 
+// The reader didn't get all of the letter, and no longer can, so it's to be offered again.
+pub spec fn Outcome.is_lost_turn(self) -> Bool { self is :abandoned | :out_of_time }
+
 pub fn Progress.settle(edit self, id: Str, outcome: Outcome) {
   require @marks.get(id) == :offered
   claim only_sets(old @marks, @marks, id, outcome.mark)

@@ -45,9 +45,9 @@ pub fn offer_letters(
     }
   }
 
-  // A letter whose reader quit or ran out of time is the very next one offered.
+  // A letter whose reader lost its turn is the very next one offered.
   claim before handover.offer(letter, _, _, _, _, _) {
-    if last handover.offer(previous, _, _, _, _, _) returned :abandoned | :out_of_time {
+    if last handover.offer(previous, _, _, _, _, _) returned outcome and outcome.is_lost_turn() {
       letter == previous
     }
   }
@@ -55,7 +55,7 @@ pub fn offer_letters(
   // Whatever the marks say, nobody's letter is offered again unless its reader lost its turn.
   claim before handover.offer(letter, _, _, _, _, _) {
     every handover.offer(earlier, _, _, _, _, _) returned outcome {
-      earlier.id != letter.id or outcome is :abandoned | :out_of_time
+      earlier.id != letter.id or outcome.is_lost_turn()
     }
   }
 
@@ -106,45 +106,49 @@ pub fn offer_letters(
   // Nor does one change or lose an entry.
   claim before ProgressFile.save(_, saved) { keeps_entries(old progress.history, saved.history) }
 
-  var lobby = Lobby.open(), left = mailing.count_in_line(progress)
-  for at, recipient in mailing.table.recipients {
-    invariant wait_for_turn.calls.size == handover.offer.calls.size
+  recipients = mailing.table.recipients
+  var lobby = Lobby.open(), left = mailing.count_in_line(progress), at = 0
+
+  // This stays at a recipient for as long as its letter is in line.
+  while at < recipients.size {
+    invariant 0 <= at <= recipients.size and none_in_line(mailing, recipients[..at], progress)
+
+    // What the run began with is kept.
     invariant every id, mark in old progress.marks { progress.marks.get(id) == mark }
     invariant keeps_entries(old progress.history, progress.history)
-    invariant none_in_line(mailing, mailing.table.recipients[..at], progress)
+
+    // Each offer so far has had a turn and a pipe of its own.
+    invariant wait_for_turn.calls.size == handover.offer.calls.size
     invariant Pipes.close.calls.size == handover.offer.calls.size
     invariant every handover.offer(_, used, _, _, _, _) returned _ { lobby.has_given_out(used) }
-    invariant not last handover.offer returned :abandoned | :out_of_time
+
+    // Only a lost turn leaves a letter in line, and then it's still this recipient's.
     invariant every handover.offer(earlier, _, _, _, _, _) returned ended {
-      ended is :abandoned | :out_of_time or progress.marks.has(earlier.id)
+      ended.is_lost_turn() or progress.marks.has(earlier.id)
     }
 
-    while mailing.standing(recipient, progress) is :in_line {
-      invariant wait_for_turn.calls.size == handover.offer.calls.size
-      invariant every id, mark in old progress.marks { progress.marks.get(id) == mark }
-      invariant keeps_entries(old progress.history, progress.history)
-      invariant Pipes.close.calls.size == handover.offer.calls.size
-      invariant every handover.offer(_, used, _, _, _, _) returned _ { lobby.has_given_out(used) }
-      invariant if last handover.offer(previous, _, _, _, _, _) returned :abandoned | :out_of_time {
-        previous.id == recipient.id
-          and previous.text.bytes == mailing.template.letter_for(recipient.cells)
-          and mailing.standing(recipient, progress) is :in_line
-      }
-
-      invariant every handover.offer(earlier, _, _, _, _, _) returned ended {
-        ended is :abandoned | :out_of_time or progress.marks.has(earlier.id)
-      }
-
-      letter = Letter { id: recipient.id, text: mailing.template.fill(recipient.cells) }
-      pipe = wait_for_turn(edit lobby) else return
-      outcome = handover.offer(letter, pipe, edit lobby, edit progress, edit file, time_limit)
-      if outcome is not :abandoned | :out_of_time { left -= 1 }
-
-      // A script that reopens the path at the end of its last letter should find it gone.
-      if left == 0 or handover.is_stopping() { Pipes.withdraw() }
-      Pipes.close(pipe)
-      log_outcome(letter.id, outcome, left)
+    invariant if last handover.offer(letter: previous) returned ended and ended.is_lost_turn() {
+      recipients.get(at) is some(current)
+        and previous.id == current.id
+        and previous.text.bytes == mailing.template.letter_for(current.cells)
+        and mailing.standing(current, progress) is :in_line
     }
+
+    recipient = recipients[at]
+    if mailing.standing(recipient, progress) is not :in_line {
+      at += 1
+      continue
+    }
+
+    letter = Letter { id: recipient.id, text: mailing.template.fill(recipient.cells) }
+    pipe = wait_for_turn(edit lobby) else return
+    outcome = handover.offer(letter, pipe, edit lobby, edit progress, edit file, time_limit)
+    if progress.marks.has(letter.id) { left -= 1 }
+
+    // A script that reopens the path at the end of its last letter should find it gone.
+    if left == 0 or handover.is_stopping() { Pipes.withdraw() }
+    Pipes.close(pipe)
+    log_outcome(letter.id, outcome, left)
   }
 }
 
