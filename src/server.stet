@@ -74,17 +74,13 @@ pub fn offer_letters(
       and wait_for_turn.calls.size == handover.offer.calls.size + 1
   }
 
-  // No pipe carries two offers, or one while it's at the public path.
-  claim before handover.offer(_, pipe, _, _, _, _) {
-    last Pipes.publish(published) returned _ and published != pipe
-  }
-
+  // No pipe carries two offers.
   claim before handover.offer(_, pipe, _, _, _, _) {
     every handover.offer(_, used, _, _, _, _) returned _ { used != pipe }
   }
 
-  // Nor has a reader any other way back in: since it left that path, it was found to have no name
-  // but its private one.
+  // Nor has a reader any way back in: its pipe has left the public path, and has since been found
+  // to have no name but its private one.
   claim before handover.offer(_, pipe, _, _, _, _) { is_out_of_reach(pipe) }
 
   // A reader sees no end of file until its offer has returned, with the outcome saved.
