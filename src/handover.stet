@@ -4,12 +4,7 @@ import ./lobby { Lobby, takes_none_back }
 import ./pipes { PipeId, Pipes }
 import ./progress { Entry, Outcome, Progress, keeps_handed_over, only_sets }
 import ./progress_file { ProgressFile }
-
-// How long a reader may take to finish its letter once the server has been told to stop.
-pub const grace = 3s
-
-// How long a reader may take before the clerk is told. It keeps its turn all the same.
-const patience = 10s
+import ./timing { Deadline, StallWatch }
 
 pub data Letter { id: Text, text: Text }
 
@@ -164,16 +159,16 @@ fn transfer(letter: Letter, pipe: PipeId, edit lobby: Lobby, time_limit: Duratio
 
   text = letter.text.bytes
   began = Clock.monotonic()
-  due_at = time_limit.map(limit => began + limit)
-  var sent = 0, last_progress = began, stop_at: MonotonicTime? = none
-  var has_warned = false
+  var deadline = Deadline.new(began, time_limit), watch = StallWatch { last_progress: began }
+  var sent = 0
   loop {
     invariant sent == Pipes.write.calls.sum(call => call.result else 0) and 0 <= sent <= text.size
+    invariant deadline.respects(began, time_limit)
 
     if sent < text.size {
       count = Pipes.write(pipe, text[sent..])
       sent += count
-      if count > 0 { last_progress = Clock.monotonic() }
+      if count > 0 { watch.last_progress = Clock.monotonic() }
     }
 
     // The order matters. Asked second, this would take a reader that finished and left between the
@@ -183,24 +178,21 @@ fn transfer(letter: Letter, pipe: PipeId, edit lobby: Lobby, time_limit: Duratio
     if not has_reader { return :abandoned }
 
     now = Clock.monotonic()
-    if stop_at is none and is_stopping() { stop_at = now + grace }
-
-    // If both deadlines have passed, the earlier one decides.
-    if due_at is some(due) and now >= due and due <= (stop_at else due) {
-      // Left in the pipe, the letter could still be read, and so be printed twice.
-      unread = take_back(pipe, text.size)
-      if unread > 0 or sent < text.size { return :out_of_time }
-      continue  // The reader has just drained it.
+    if is_stopping() { deadline.shorten_for_stop(now) }
+    match deadline.cutoff_by(now) {
+      some(:stop) => return :interrupted
+      some(:time_limit) => {
+        // Left in the pipe, the letter could still be read, and so be printed twice. If the reader
+        // has just drained it, the next round finds that.
+        unread = take_back(pipe, text.size)
+        if unread > 0 or sent < text.size { return :out_of_time }
+      }
+      none => {
+        watch.warn_if_stalled(letter.id, now)
+        lobby.admit()
+        pause(now - watch.last_progress)
+      }
     }
-
-    if stop_at is some(deadline) and now >= deadline { return :interrupted }
-    if not has_warned and now - last_progress >= patience {
-      Log.line("waiting for the reader of {letter.id} to finish or quit")
-      has_warned = true
-    }
-
-    lobby.admit()
-    pause(now - last_progress)
   }
 }
 

@@ -17,6 +17,7 @@ import ./pipes { Pipes }
 import ./progress { Progress, keeps_entries }
 import ./progress_file { ProgressFile }
 import ./server
+import ./timing
 
 // There's no way around the claims of `server.offer_letters` and `handover.offer`.
 claim never uses Pipes.write except [handover.offer]
@@ -77,7 +78,7 @@ fn main() -> u8 {
   options = command_line.read_options() catch e { return cli.report(e) }
 
   // The margin beyond the reader's grace is for the last save.
-  (exit_code, received) = sockets.until_signal([:int, :term, :hup], handover.grace + 10s, () => {
+  (exit_code, received) = sockets.until_signal([:int, :term, :hup], timing.grace + 10s, () => {
     run(options) catch e {
       match e {
         Mistake(mistake) => io.report(2, "next-letter: {system.unquoted_line(mistake.message)}")
