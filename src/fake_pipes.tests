@@ -118,6 +118,9 @@ pub fn FakePipes.open(edit self) -> Inode? {
   inode
 }
 
+// The same, for a reader that counts on finding a pipe there.
+pub fn FakePipes.arrive(edit self) -> Inode { @open() else panic("there's no pipe at the path") }
+
 // Returns the bytes that are ready, or none at the end of the file.
 pub fn FakePipes.read(edit self, inode: Inode, max_bytes: Int) -> List<u8>? {
   edit pipe = @all[inode]

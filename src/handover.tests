@@ -14,7 +14,7 @@ fn offer_to(reader: concurrent fn(Inode)) -> Outcome { offer_within(none, reader
 fn offer_within(time_limit: Duration?, reader: concurrent fn(Inode)) -> Outcome {
   var lobby = Lobby.open(), progress = Progress.new()
   var file = ProgressFile.open("progress")
-  inode = Pipes.open() else panic("there's no pipe at the path")
+  inode = Pipes.arrive()
   pipe = lobby.next_turn() else panic("nobody is waiting")
   (outcome, _) = tasks.all(
     () => offer(Letter { id: "ann", text }, pipe, edit lobby, edit progress, edit file, time_limit),

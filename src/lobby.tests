@@ -2,8 +2,6 @@ import ./fake_pipes { FakePipes, Inode }
 
 with Pipes = FakePipes.new()
 
-fn arrive() -> Inode { Pipes.open() else panic("there's no pipe at the path") }
-
 // Gives the next reader a turn, and writes `text` to it.
 fn serve(edit lobby: Lobby, text: Str) {
   pipe = lobby.next_turn() else panic("nobody is waiting")
@@ -14,11 +12,11 @@ fn serve(edit lobby: Lobby, text: Str) {
 test "a reader that quits and reopens at once doesn't find what it left" {
   var lobby = Lobby.open()
   expect lobby.next_turn() is none
-  first = arrive()
+  first = Pipes.arrive()
   serve(edit lobby, "Ann")
   Pipes.leave(first)
 
-  second = arrive()
+  second = Pipes.arrive()
   expect Pipes.read(second, 9) == "".bytes
   serve(edit lobby, "Bo")
   expect Pipes.read(second, 9) == "Bo".bytes
@@ -27,7 +25,7 @@ test "a reader that quits and reopens at once doesn't find what it left" {
 test "readers that have to wait get a pipe each, in the order that they came" {
   var lobby = Lobby.open(), readers = List<Inode>()
   for _ in 0..3 {
-    readers.push(arrive())
+    readers.push(Pipes.arrive())
     lobby.admit()
   }
 
@@ -40,7 +38,7 @@ test "readers that have to wait get a pipe each, in the order that they came" {
 
 test "an open that finishes after its pipe has left the path is still served" {
   var lobby = Lobby.open()
-  inode = arrive()
+  inode = Pipes.arrive()
   lobby.admit()
   Pipes.leave(inode)
   expect lobby.next_turn() is none
@@ -53,7 +51,7 @@ test "an open that finishes after its pipe has left the path is still served" {
 test "readers that give up waiting don't pile up pipes" {
   var lobby = Lobby.open()
   for _ in 0..100 {
-    inode = arrive()
+    inode = Pipes.arrive()
     lobby.admit()
     Pipes.leave(inode)
   }
@@ -64,7 +62,7 @@ test "readers that give up waiting don't pile up pipes" {
 test "a reader that came between two runs is served by the second" {
   _ = Lobby.open()
   Pipes.close_all()
-  inode = arrive()
+  inode = Pipes.arrive()
 
   var lobby = Lobby.open()
   serve(edit lobby, "Ann")

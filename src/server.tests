@@ -93,7 +93,7 @@ test "a letter is offered from the top until a reader takes all of it" (
 // Opens the pipe, takes `count` bytes, and hangs until the server has gone. Returns all that it
 // got.
 fn hang_after(count: Int) -> Text {
-  inode = Pipes.open() else panic("there's no pipe at the path")
+  inode = Pipes.arrive()
   var received = List<u8>()
   while received.size < count {
     received.extend(Pipes.read(inode, count - received.size) else break)
@@ -120,7 +120,7 @@ test "each hung reader holds up the next for the limit, and waiting doesn't coun
     () => {
       _ = tasks.sleep(1m + 200ms)
       began = Clock.monotonic()
-      inode = Pipes.open() else panic("there's no pipe at the path")
+      inode = Pipes.arrive()
       while Pipes.read(inode, 1) == "".bytes { _ = tasks.sleep(1ms) }
       expect 3.8s <= Clock.monotonic() - began < 3.9s
       Pipes.leave(inode)
