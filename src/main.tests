@@ -5,31 +5,37 @@ import server/scenarios {
   write_file,
 }
 
+const reminder = `{{name}}, renew by {{due}}.`
+const renewal = "Dear \{\{name}}, renew by \{\{due}}.\n"
+
+// Of these, the third lacks its values and the last lacks an id.
 const members = "account,name,due\n1,Ann,May\n2,Bo,May\n3,,\n4,Di,June\n,Ed,June\n"
+
+const three_members = "account,name,due\n101,Ann,1 May\n102,Bo,2 May\n103,Cy,3 May\n"
+const four_members = three_members + "104,Di,4 May\n"
 
 // What a server leaves if it crashes during Bo's letter.
 const crashed = `{"id_column":"account","marks":{"1":"handed_over","2":"offered"}}`
 
+// Three letters went to a printer that jammed, and the server was killed during a fourth. The
+// program saved this before it kept a history.
+const jammed = `{"id_column": "account", "marks": `
+  + `{"103": "handed_over", "101": "handed_over", "102": "offered", "104": "handed_over"}}`
+
 // Runs `scene` on a machine that has the template t, the table m and, if it's given, m.progress.
-fn with_mailing(
-  template: Str = `{{name}}, renew by {{due}}.`,
-  table: Str = members,
-  saved: Str? = none,
-  scene: fn(),
-) {
+fn with_mailing(template: Str = reminder, table: Str = members, saved: Str? = none, scene: fn()) {
   var files: List<(Str, [u8])> = [("t", template), ("m", table)]
   if saved is some(contents) { files.push(("m.progress", contents)) }
   scenarios.run(main, autostart: false, files: files, scene)
 }
 
-fn after_a_crash(scene: fn()) {
-  files: List<(Str, [u8])> = [
-    ("t", `{{name}}, renew by {{due}}.`),
-    ("m", members),
-    ("m.progress", crashed),
-  ]
-  scenarios.run(main, autostart: false, files: files, scene)
+fn after_a_crash(scene: fn()) { with_mailing(saved: crashed, scene) }
+
+fn after_a_jam(scene: fn()) {
+  with_mailing(renewal, three_members + "104,Di,\n105,Ed,5 May\n", jammed, scene)
 }
+
+fn prints(text: Str) -> CommandResult { CommandResult { stdout: "{text}\n" } }
 
 fn mistake(message: Str) -> CommandResult {
   CommandResult { exit_code: 2, stderr: "next-letter: {message}\n" }
@@ -51,8 +57,8 @@ test "status shows what's uncertain, and why a recipient is set aside" with scen
 }
 
 test "the place is kept when rows and columns are mended, moved and removed" with scenarios {
-  after_a_crash(() => {
-    write_file("m", "name,due,account\nDi,June,4\nCy,May,3\n,May,1\n")
+  table = "name,due,account\nDi,June,4\nCy,May,3\n,May,1\n"
+  with_mailing(table: table, saved: crashed, () => {
     expected = """
       uncertain: 2 (no longer in the table) may or may not have reached its reader
         See it with `show`, and then `confirm` it if it was printed, or `resend` it.
@@ -72,10 +78,9 @@ test "a table under another name is a new mailing, unless it's given the old pla
 }
 
 test "ids that a spreadsheet has changed don't get their letters again" with scenarios {
-  after_a_crash(() => {
-    saved = `{"id_column": "account", "marks": {"007": "handed_over", "009": "handed_over"}}`
-    write_file("m.progress", saved)
-    write_file("m", "account,name,due\n7,Ann,1 May\n8,Bo,2 May\n9,Cy,3 May\n")
+  saved = `{"id_column": "account", "marks": {"007": "handed_over", "009": "handed_over"}}`
+  table = "account,name,due\n7,Ann,1 May\n8,Bo,2 May\n9,Cy,3 May\n"
+  with_mailing(table: table, saved: saved, () => {
     expect run_command("serve t m p") == mistake(
       `m has no row for 2 recorded ids, such as "007". Restore the ids, or give --rows-removed`
     )
@@ -86,8 +91,8 @@ test "ids that a spreadsheet has changed don't get their letters again" with sce
 test "only the server needs --rows-removed, and the other commands accept it" with scenarios {
   option = each("", " --rows-removed")
   decision = each("confirm", "resend")
-  after_a_crash(() => {
-    write_file("m", "account,name,due\n1,Ann,May\n")
+  table = "account,name,due\n1,Ann,May\n"
+  with_mailing(table: table, saved: crashed, () => {
     expect run_command("serve t m p") == mistake(
       `m has no row for 1 recorded id, such as "2". Restore the ids, or give --rows-removed`
     )
@@ -99,9 +104,10 @@ test "only the server needs --rows-removed, and the other commands accept it" wi
   })
 }
 
-// What has become of a recipient's row since the last run.
 type Edit = kept | blank_value | changed_id | blank_id | stray_comma | dropped_cell | removed
-data History { mark: progress.Mark?, edit_since: Edit }
+
+// A recipient of the last run: its letter's mark, and what has become of its row since.
+data PastRecipient { mark: progress.Mark?, edit_since: Edit }
 
 fn Edit.row(self, id: Str) -> Text {
   match self {
@@ -116,22 +122,20 @@ fn Edit.row(self, id: Str) -> Text {
 }
 
 test "the server starts only if each recorded id has a row, or the clerk says that it's removed" (
-  histories: List<History>,
+  recipients: List<PastRecipient>,
   rows_removed: Bool,
 ) with scenarios {
   var rows = "account,name,due\n", marks = List<Text>(), lost = List<Text>()
-  for at, history in histories {
+  for at, recipient in recipients {
     id = "00{at}"
-    rows.add(history.edit_since.row(id))
-    mark = history.mark else continue
+    rows.add(recipient.edit_since.row(id))
+    mark = recipient.mark else continue
     marks.push("\"{id}\":\"{mark.name}\"")
-    if history.edit_since is not :kept | :blank_value { lost.push(id) }
+    if recipient.edit_since is not :kept | :blank_value { lost.push(id) }
   }
 
   saved = "\{\"id_column\":\"account\",\"marks\":\{{marks.join(",")}}}"
-  after_a_crash(() => {
-    write_file("m", rows)
-    write_file("m.progress", saved)
+  with_mailing(table: rows, saved: saved, () => {
     ended = run_command(if rows_removed { "serve t m p --rows-removed" } else { "serve t m p" })
     if rows_removed or lost.is_empty() {
       // It gets as far as its report, after which it needs real pipes.
@@ -167,17 +171,18 @@ test "each kind of mistake in an input is put in words" with scenarios {
     ("m", "account,due,due\n", "two columns are named due"),
     ("m", "number,name,due\n", "there's no column named account to take the ids from"),
   )
-  after_a_crash(() => {
-    write_file(name, contents)
+  template = if name == "t" { contents } else { reminder }
+  table = if name == "m" { contents } else { members }
+  with_mailing(template, table, crashed, () => {
     expect run_command("serve t m p") == mistake("{name}: {message}")
     expect read_file("m.progress") == crashed
   })
 }
 
 test "ids aren't guessed from one of two columns with no name" with scenarios {
-  after_a_crash(() => {
-    write_file("m.progress", `{"id_column":"","marks":{"1":"handed_over"}}`)
-    write_file("m", "name,due,,\nAnn,May,x,1\n")
+  saved = `{"id_column":"","marks":{"1":"handed_over"}}`
+  table = "name,due,,\nAnn,May,x,1\n"
+  with_mailing(table: table, saved: saved, () => {
     expect run_command("serve t m p") == mistake(
       "m: the column of ids has no name, so every other column needs one to be told from it"
     )
@@ -185,10 +190,10 @@ test "ids aren't guessed from one of two columns with no name" with scenarios {
 }
 
 test "a row with a stray comma isn't taken for someone else's" with scenarios {
-  after_a_crash(() => {
-    // Flo's fee lands in the column of ids, where 1 has been handed over and 4 is Di's.
-    fee = each(1, 4)
-    write_file("m", "name,due,fee,account\nLee, Flo,May,{fee},7\nDi,June,9,4\n")
+  // Flo's fee lands in the column of ids, where 1 has been handed over and 4 is Di's.
+  fee = each(1, 4)
+  table = "name,due,fee,account\nLee, Flo,May,{fee},7\nDi,June,9,4\n"
+  with_mailing(table: table, saved: crashed, () => {
     ended = run_command("status t m")
     expect ended.stdout.contains("(line 2) has more cells than the header has")
     expect ended.stdout.ends_with("1 handed over, 1 in line, 1 uncertain, 1 set aside\n")
@@ -199,9 +204,9 @@ const short_row = `set aside: "" (line 3) has fewer cells than the header has`
   + " (give every column a cell, even a blank one)\n"
 
 test "a row that has lost a cell gets no letter with the wrong values" with scenarios {
-  after_a_crash(() => {
-    write_file("m", "account,name,due,note\n101,Ann,1 May,\n102,May,urgent\n,\n103,Cy,3 May,post\n")
-    expect run_command("status t m --progress other") == CommandResult {
+  table = "account,name,due,note\n101,Ann,1 May,\n102,May,urgent\n,\n103,Cy,3 May,post\n"
+  with_mailing(table: table, () => {
+    expect run_command("status t m") == CommandResult {
       stdout: short_row + "0 handed over, 2 in line, 0 uncertain, 1 set aside\n",
     }
 
@@ -210,9 +215,9 @@ test "a row that has lost a cell gets no letter with the wrong values" with scen
 }
 
 test "a row that has lost a cell isn't taken for someone else's" with scenarios {
-  after_a_crash(() => {
-    write_file("m.progress", `{"id_column": "account", "marks": {"1": "handed_over"}}`)
-    write_file("m", "name,due,account,fee\nAnn,May,1,9\nFlo,7,1\nDi,June,4,9\n")
+  saved = `{"id_column": "account", "marks": {"1": "handed_over"}}`
+  table = "name,due,account,fee\nAnn,May,1,9\nFlo,7,1\nDi,June,4,9\n"
+  with_mailing(table: table, saved: saved, () => {
     expect run_command("status t m --id account") == CommandResult {
       stdout: short_row + "1 handed over, 1 in line, 0 uncertain, 1 set aside\n",
     }
@@ -220,22 +225,22 @@ test "a row that has lost a cell isn't taken for someone else's" with scenarios 
 }
 
 test "a missing id is given as the reason, even if its column has no name" with scenarios {
-  after_a_crash(() => {
-    write_file("m", ",name,due\n,Ann,May\n,Bo,\n")
+  table = ",name,due\n,Ann,May\n,Bo,\n"
+  with_mailing(table: table, () => {
     expected = """
       set aside: "" (line 2) has no value for the id
       set aside: "" (line 3) has no value for due, the id
       0 handed over, 0 in line, 0 uncertain, 2 set aside
 
       """
-    expect run_command("status t m --progress other") == CommandResult { stdout: expected }
+    expect run_command("status t m") == CommandResult { stdout: expected }
   })
 }
 
 test "the id column can be changed until a letter has been recorded" with scenarios {
-  after_a_crash(() => {
-    write_file("m.progress", `{"id_column":"account","marks":{}}`)
-    write_file("m", "account,name,due\n1,Ann,May\n1,Lee, Bo,May\n")
+  saved = `{"id_column":"account","marks":{}}`
+  table = "account,name,due\n1,Ann,May\n1,Lee, Bo,May\n"
+  with_mailing(table: table, saved: saved, () => {
     expected = """
       set aside: "" (line 3) has more cells than the header has (put quotes around a value with a comma)
       0 handed over, 1 in line, 0 uncertain, 1 set aside
@@ -246,9 +251,9 @@ test "the id column can be changed until a letter has been recorded" with scenar
 }
 
 test "every uncertain letter is named, and can be settled, whatever its id" with scenarios {
-  after_a_crash(() => {
-    write_file("m.progress", `{"id_column":"account","marks":{"-x":"uncertain","Zoë":"offered"}}`)
-    write_file("m", "account,name,due\nZoë,,May\n-x,Ann,May\n")
+  saved = `{"id_column":"account","marks":{"-x":"uncertain","Zoë":"offered"}}`
+  table = "account,name,due\nZoë,,May\n-x,Ann,May\n"
+  with_mailing(table: table, saved: saved, () => {
     expected = """
       uncertain: -x (line 3) may or may not have reached its reader
       uncertain: "Zoë" (line 2) may or may not have reached its reader
@@ -265,7 +270,7 @@ test "every uncertain letter is named, and can be settled, whatever its id" with
 }
 
 test "a mistyped folder for the pipe is named, and isn't made" with scenarios {
-  after_a_crash(() => {
+  with_mailing(() => {
     expect run_command("serve t m no/such/letters")
       == mistake("there's no folder no/such to put the pipe in")
     expect not main_host().edit_disk(disk => disk.is_folder("no"))
@@ -281,22 +286,21 @@ test "a mistyped table is given as the reason, and leaves no lock file" with sce
     ("cancel typo.csv", "the progress file typo.csv.progress doesn't exist"),
     ("serve t typo.csv p", "typo.csv: no such file or folder"),
   )
-  after_a_crash(() => {
+  with_mailing(() => {
     expect run_command(command) == mistake(message)
     expect read_file("typo.csv.progress.lock") is none
   })
 }
 
 test "looking at a mailing that hasn't begun leaves nothing behind" with scenarios {
-  after_a_crash(() => {
+  with_mailing(() => {
     expect run_command("status t typo") == mistake("typo: no such file or folder")
     expect read_file("typo.progress.lock") is none
   })
 }
 
 test "a damaged progress file isn't taken for a fresh start" with scenarios {
-  after_a_crash(() => {
-    write_file("m.progress", crashed[..40])
+  with_mailing(saved: crashed[..40], () => {
     ended = run_command("serve t m p")
     expect ended.exit_code == 1 and ended.stderr.contains("the progress file is damaged")
   })
@@ -335,7 +339,7 @@ test "of two decisions at once, only one is taken" with scenarios {
 }
 
 test "the history numbers the entries and each letter's copies, and needs no table" with scenarios {
-  after_a_crash(() => {
+  with_mailing(() => {
     entries = `{"id":"103"},{"id":"102","confirmed":true},{"id":"103"},`
       + `{"id":"102","confirmed":true},{"id":"103"},{"id":"Lee, Zoë"},{"id":"a\nb"}`
     write_file("other", `{"marks":{},"history":[` + entries + "]}")
@@ -368,9 +372,9 @@ test "whatever fails, a letter is confirmed along with its entry, or not at all"
 }
 
 test "reprints are listed by latest entry, and count as in line or set aside" with scenarios {
-  after_a_crash(() => {
-    entries = `{"id":"1"},{"id":"4"},{"id":"9"},{"id":"2"},{"id":"3"},{"id":"1"}`
-    write_file("m.progress", `{"marks":{"2":"offered"},"history":[` + entries + "]}")
+  entries = `{"id":"1"},{"id":"4"},{"id":"9"},{"id":"2"},{"id":"3"},{"id":"1"}`
+  saved = `{"marks":{"2":"offered"},"history":[` + entries + "]}"
+  with_mailing(saved: saved, () => {
     expected = """
       uncertain: 2 (line 3) may or may not have reached its reader
         See it with `show`, and then `confirm` it if it was printed, or `resend` it.
@@ -388,9 +392,8 @@ test "reprints are listed by latest entry, and count as in line or set aside" wi
 }
 
 test "with every letter back in line, the mailing keeps its ids and their column" with scenarios {
-  after_a_crash(() => {
-    saved = `{"id_column":"account","marks":{},"history":[{"id":"007"},{"id":"007"}]}`
-    write_file("m.progress", saved)
+  saved = `{"id_column":"account","marks":{},"history":[{"id":"007"},{"id":"007"}]}`
+  with_mailing(saved: saved, () => {
     expect run_command("serve t m p --id name --rows-removed")
       == mistake(`this mailing began with the ids in "account", so it has to keep them`)
     expect run_command("serve t m p") == mistake(
@@ -398,21 +401,6 @@ test "with every letter back in line, the mailing keeps its ids and their column
     )
     expect read_file("m.progress") == saved
   })
-}
-
-fn prints(text: Str) -> CommandResult { CommandResult { stdout: "{text}\n" } }
-
-// The program saved this before it kept a history.
-const jammed = `{"id_column": "account", "marks": `
-  + `{"103": "handed_over", "101": "handed_over", "102": "offered", "104": "handed_over"}}`
-
-fn after_a_jam(scene: fn()) {
-  files: List<(Str, [u8])> = [
-    ("t", "Dear \{\{name}}, renew by \{\{due}}.\n"),
-    ("m", "account,name,due\n101,Ann,1 May\n102,Bo,2 May\n103,Cy,3 May\n104,Di,\n105,Ed,5 May\n"),
-    ("m.progress", jammed),
-  ]
-  scenarios.run(main, autostart: false, files: files, scene)
 }
 
 test "a letter that's named twice, or awaits a reprint already, is counted once" with scenarios {
@@ -536,8 +524,6 @@ test "the other commands accept a time limit, and ignore it" with scenarios {
   })
 }
 
-const three_members = "account,name,due\n101,Ann,1 May\n102,Bo,2 May\n103,Cy,3 May\n"
-
 fn id_refused() -> CommandResult {
   mistake(
     "--id names a column and not a letter, so it's only for serve, status and show (see --help)"
@@ -545,10 +531,9 @@ fn id_refused() -> CommandResult {
 }
 
 test "cancel with --id takes back no reprint" with scenarios {
-  after_a_jam(() => {
-    write_file("m", three_members)
-    entries = `{"id": "101"}, {"id": "102"}, {"id": "103"}`
-    write_file("m.progress", `{"id_column": "account", "marks": {}, "history": [` + entries + "]}")
+  entries = `{"id": "101"}, {"id": "102"}, {"id": "103"}`
+  saved = `{"id_column": "account", "marks": {}, "history": [` + entries + "]}"
+  with_mailing(renewal, three_members, saved, () => {
     expect run_command("cancel m --id 102") == id_refused()
     expected = """
       to reprint: 101 (line 2)
@@ -561,12 +546,10 @@ test "cancel with --id takes back no reprint" with scenarios {
 }
 
 test "reprint and confirm with --id change no letter" with scenarios {
-  after_a_jam(() => {
-    write_file("m", three_members)
-    saved = `{"id_column": "account", `
-      + `"marks": {"101": "handed_over", "102": "handed_over", "103": "uncertain"}, `
-      + `"history": [{"id": "101"}, {"id": "102"}]}`
-    write_file("m.progress", saved)
+  saved = `{"id_column": "account", `
+    + `"marks": {"101": "handed_over", "102": "handed_over", "103": "uncertain"}, `
+    + `"history": [{"id": "101"}, {"id": "102"}]}`
+  with_mailing(renewal, three_members, saved, () => {
     expect run_command("reprint m --id 101 102") == id_refused()
     expect run_command("confirm m 103 --id account") == id_refused()
     expect run_command("history m --id 102") == id_refused()
@@ -586,9 +569,6 @@ test "after two dashes, --id is a letter's id" with scenarios {
     expect run_command("confirm m -- --id 102").stderr.contains("too many arguments")
   })
 }
-
-const renewal = "Dear \{\{name}}, renew by \{\{due}}.\n"
-const four_members = three_members + "104,Di,4 May\n"
 
 test "a letter has its values as they are, with their quotes, lines and braces" with scenarios {
   lines = [`To \textbf{{{name}}}`, `{{ address }}`, `Note: {{note}}. Write {{}}due}} for a date.`]
