@@ -1,43 +1,47 @@
 // These run the real main on a simulated machine, which has no named pipes. The scripts in test/
 // cover the serving.
 import server/scenarios {
-  CommandResult, check_all_or_nothing, check_concurrent, main_host, read_file, run_command,
-  write_file,
+  CommandResult, check_all_or_nothing, check_concurrent, read_file, run_command, write_file,
 }
 
-const reminder = `{{name}}, renew by {{due}}.`
-const renewal = "Dear \{\{name}}, renew by \{\{due}}.\n"
+pub const reminder = `{{name}}, renew by {{due}}.`
+pub const renewal = "Dear \{\{name}}, renew by \{\{due}}.\n"
 
 // Of these, the third lacks its values and the last lacks an id.
-const members = "account,name,due\n1,Ann,May\n2,Bo,May\n3,,\n4,Di,June\n,Ed,June\n"
+pub const members = "account,name,due\n1,Ann,May\n2,Bo,May\n3,,\n4,Di,June\n,Ed,June\n"
 
-const three_members = "account,name,due\n101,Ann,1 May\n102,Bo,2 May\n103,Cy,3 May\n"
-const four_members = three_members + "104,Di,4 May\n"
+pub const three_members = "account,name,due\n101,Ann,1 May\n102,Bo,2 May\n103,Cy,3 May\n"
+pub const four_members = three_members + "104,Di,4 May\n"
 
 // What a server leaves if it crashes during Bo's letter.
-const crashed = `{"id_column":"account","marks":{"1":"handed_over","2":"offered"}}`
+pub const crashed = `{"id_column":"account","marks":{"1":"handed_over","2":"offered"}}`
 
 // Three letters went to a printer that jammed, and the server was killed during a fourth. The
 // program saved this before it kept a history.
-const jammed = `{"id_column": "account", "marks": `
+pub const jammed = `{"id_column": "account", "marks": `
   + `{"103": "handed_over", "101": "handed_over", "102": "offered", "104": "handed_over"}}`
 
 // Runs `scene` on a machine that has the template t, the table m and, if it's given, m.progress.
-fn with_mailing(template: Str = reminder, table: Str = members, saved: Str? = none, scene: fn()) {
+pub fn with_mailing(
+  template: Str = reminder,
+  table: Str = members,
+  saved: Str? = none,
+  scene: fn(),
+) {
   var files: List<(Str, [u8])> = [("t", template), ("m", table)]
   if saved is some(contents) { files.push(("m.progress", contents)) }
   scenarios.run(main, autostart: false, files: files, scene)
 }
 
-fn after_a_crash(scene: fn()) { with_mailing(saved: crashed, scene) }
+pub fn after_a_crash(scene: fn()) { with_mailing(saved: crashed, scene) }
 
-fn after_a_jam(scene: fn()) {
+pub fn after_a_jam(scene: fn()) {
   with_mailing(renewal, three_members + "104,Di,\n105,Ed,5 May\n", jammed, scene)
 }
 
-fn prints(text: Str) -> CommandResult { CommandResult { stdout: "{text}\n" } }
+pub fn prints(text: Str) -> CommandResult { CommandResult { stdout: "{text}\n" } }
 
-fn mistake(message: Str) -> CommandResult {
+pub fn mistake(message: Str) -> CommandResult {
   CommandResult { exit_code: 2, stderr: "next-letter: {message}\n" }
 }
 
@@ -74,118 +78,6 @@ test "a table under another name is a new mailing, unless it's given the old pla
     write_file("copy", members)
     expect run_command("status t copy").stdout.contains("0 handed over, 3 in line, 0 uncertain")
     expect run_command("status t copy --progress m.progress") == run_command("status t m")
-  })
-}
-
-test "ids that a spreadsheet has changed don't get their letters again" with scenarios {
-  saved = `{"id_column": "account", "marks": {"007": "handed_over", "009": "handed_over"}}`
-  table = "account,name,due\n7,Ann,1 May\n8,Bo,2 May\n9,Cy,3 May\n"
-  with_mailing(table: table, saved: saved, () => {
-    expect run_command("serve t m p") == mistake(
-      `m has no row for 2 recorded ids, such as "007". Restore the ids, or give --rows-removed`
-    )
-    expect read_file("m.progress") == saved
-  })
-}
-
-test "only the server needs --rows-removed, and the other commands accept it" with scenarios {
-  option = each("", " --rows-removed")
-  decision = each("confirm", "resend")
-  table = "account,name,due\n1,Ann,May\n"
-  with_mailing(table: table, saved: crashed, () => {
-    expect run_command("serve t m p") == mistake(
-      `m has no row for 1 recorded id, such as "2". Restore the ids, or give --rows-removed`
-    )
-    expect read_file("m.progress") == crashed
-
-    expect run_command("status t m{option}").stdout.starts_with("uncertain: 2 (no longer in the")
-    expect run_command("show t m 1{option}") == CommandResult { stdout: "Ann, renew by May." }
-    expect run_command("{decision} m 2{option}") == CommandResult {}
-  })
-}
-
-type Edit = kept | blank_value | changed_id | blank_id | stray_comma | dropped_cell | removed
-
-// A recipient of the last run: its letter's mark, and what has become of its row since.
-data PastRecipient { mark: progress.Mark?, edit_since: Edit }
-
-fn Edit.row(self, id: Str) -> Text {
-  match self {
-    :kept => "{id},Ann,May\n"
-    :blank_value => "{id},,May\n"
-    :changed_id => "{id.trim_prefix("00")},Ann,May\n"
-    :blank_id => ",Ann,May\n"
-    :stray_comma => "{id},Lee, Ann,May\n"
-    :dropped_cell => "{id},May\n"
-    :removed => ""
-  }
-}
-
-test "the server starts only if each recorded id has a row, or the clerk says that it's removed" (
-  recipients: List<PastRecipient>,
-  rows_removed: Bool,
-) with scenarios {
-  var rows = "account,name,due\n", marks = List<Text>(), lost = List<Text>()
-  for at, recipient in recipients {
-    id = "00{at}"
-    rows.add(recipient.edit_since.row(id))
-    mark = recipient.mark else continue
-    marks.push("\"{id}\":\"{mark.name}\"")
-    if recipient.edit_since is not :kept | :blank_value { lost.push(id) }
-  }
-
-  saved = "\{\"id_column\":\"account\",\"marks\":\{{marks.join(",")}}}"
-  with_mailing(table: rows, saved: saved, () => {
-    ended = run_command(if rows_removed { "serve t m p --rows-removed" } else { "serve t m p" })
-    if rows_removed or lost.is_empty() {
-      // It gets as far as its report, after which it needs real pipes.
-      expect ended.stdout == run_command("status t m").stdout
-    } else {
-      expect ended.exit_code == 2 and ended.stdout == "" and read_file("m.progress") == saved
-      expect ended.stderr.contains(" {lost.size} recorded id")
-      expect lost.any(id => ended.stderr.contains(id))
-    }
-  })
-}
-
-test "a mistake in an input stops the server before it serves anything" with scenarios {
-  after_a_crash(() => {
-    expect run_command("serve x m p") == mistake("x: no such file or folder")
-    expect run_command("serve t m p --id name")
-      == mistake(`this mailing began with the ids in "account", so it has to keep them`)
-
-    write_file("t", "Hi\n\{\{nmae}}")
-    expect run_command("serve t m p") == mistake("t: line 2: the table has no column named nmae")
-
-    write_file("m", members + "4,Flo,May\n")
-    expect run_command("serve t m p")
-      == mistake("m: lines 5 and 7 have the same id, 4. Mend one, or choose a column with --id")
-  })
-}
-
-test "each kind of mistake in an input is put in words" with scenarios {
-  (name, contents, message) = each(
-    ("t", "", "the template is empty"),
-    ("t", `Hi {{name`, `line 1: {{ has no }} after it on that line`),
-    ("m", "", "the table has no header row"),
-    ("m", "account,due,due\n", "two columns are named due"),
-    ("m", "number,name,due\n", "there's no column named account to take the ids from"),
-  )
-  template = if name == "t" { contents } else { reminder }
-  table = if name == "m" { contents } else { members }
-  with_mailing(template, table, crashed, () => {
-    expect run_command("serve t m p") == mistake("{name}: {message}")
-    expect read_file("m.progress") == crashed
-  })
-}
-
-test "ids aren't guessed from one of two columns with no name" with scenarios {
-  saved = `{"id_column":"","marks":{"1":"handed_over"}}`
-  table = "name,due,,\nAnn,May,x,1\n"
-  with_mailing(table: table, saved: saved, () => {
-    expect run_command("serve t m p") == mistake(
-      "m: the column of ids has no name, so every other column needs one to be told from it"
-    )
   })
 }
 
@@ -237,19 +129,6 @@ test "a missing id is given as the reason, even if its column has no name" with 
   })
 }
 
-test "the id column can be changed until a letter has been recorded" with scenarios {
-  saved = `{"id_column":"account","marks":{}}`
-  table = "account,name,due\n1,Ann,May\n1,Lee, Bo,May\n"
-  with_mailing(table: table, saved: saved, () => {
-    expected = """
-      set aside: "" (line 3) has more cells than the header has (put quotes around a value with a comma)
-      0 handed over, 1 in line, 0 uncertain, 1 set aside
-
-      """
-    expect run_command("status t m --id name") == CommandResult { stdout: expected }
-  })
-}
-
 test "every uncertain letter is named, and can be settled, whatever its id" with scenarios {
   saved = `{"id_column":"account","marks":{"-x":"uncertain","Zoë":"offered"}}`
   table = "account,name,due\nZoë,,May\n-x,Ann,May\n"
@@ -269,40 +148,10 @@ test "every uncertain letter is named, and can be settled, whatever its id" with
   })
 }
 
-test "a mistyped folder for the pipe is named, and isn't made" with scenarios {
-  with_mailing(() => {
-    expect run_command("serve t m no/such/letters")
-      == mistake("there's no folder no/such to put the pipe in")
-    expect not main_host().edit_disk(disk => disk.is_folder("no"))
-  })
-}
-
-test "a mistyped table is given as the reason, and leaves no lock file" with scenarios {
-  (command, message) = each(
-    ("confirm typo.csv 1", "the progress file typo.csv.progress doesn't exist"),
-    ("resend typo.csv 1", "the progress file typo.csv.progress doesn't exist"),
-    ("history typo.csv", "the progress file typo.csv.progress doesn't exist"),
-    ("reprint typo.csv 1", "the progress file typo.csv.progress doesn't exist"),
-    ("cancel typo.csv", "the progress file typo.csv.progress doesn't exist"),
-    ("serve t typo.csv p", "typo.csv: no such file or folder"),
-  )
-  with_mailing(() => {
-    expect run_command(command) == mistake(message)
-    expect read_file("typo.csv.progress.lock") is none
-  })
-}
-
 test "looking at a mailing that hasn't begun leaves nothing behind" with scenarios {
   with_mailing(() => {
     expect run_command("status t typo") == mistake("typo: no such file or folder")
     expect read_file("typo.progress.lock") is none
-  })
-}
-
-test "a damaged progress file isn't taken for a fresh start" with scenarios {
-  with_mailing(saved: crashed[..40], () => {
-    ended = run_command("serve t m p")
-    expect ended.exit_code == 1 and ended.stderr.contains("the progress file is damaged")
   })
 }
 
@@ -391,18 +240,6 @@ test "reprints are listed by latest entry, and count as in line or set aside" wi
   })
 }
 
-test "with every letter back in line, the mailing keeps its ids and their column" with scenarios {
-  saved = `{"id_column":"account","marks":{},"history":[{"id":"007"},{"id":"007"}]}`
-  with_mailing(saved: saved, () => {
-    expect run_command("serve t m p --id name --rows-removed")
-      == mistake(`this mailing began with the ids in "account", so it has to keep them`)
-    expect run_command("serve t m p") == mistake(
-      `m has no row for 1 recorded id, such as "007". Restore the ids, or give --rows-removed`
-    )
-    expect read_file("m.progress") == saved
-  })
-}
-
 test "a letter that's named twice, or awaits a reprint already, is counted once" with scenarios {
   after_a_jam(() => {
     expect run_command("reprint m 103 103") == prints("1 put back in line")
@@ -427,20 +264,6 @@ test "a reprint that's refused says why, and changes nothing" with scenarios {
   after_a_jam(() => {
     expect run_command("reprint m {letters}") == mistake(message)
     expect read_file("m.progress") == jammed
-  })
-}
-
-test "a reprint takes ids or numbers, and not both" with scenarios {
-  (letters, message) = each(
-    ("", "either ids or --from"),
-    (" 101 --from 1", "either ids or --from"),
-    (" 101 --to 1", "--to needs --from"),
-    (" --to 1", "--to needs --from"),
-  )
-  after_a_jam(() => {
-    ended = run_command("reprint m{letters}")
-    expect ended.exit_code == 2 and ended.stdout == "" and ended.stderr.contains(message)
-    expect read_file("m.progress") == jammed and read_file("m.progress.lock") is none
   })
 }
 
@@ -500,76 +323,6 @@ test "whatever fails, every reprint is canceled or none is" with scenarios {
   })
 }
 
-test "a time limit that isn't a whole number from 1 to 86400 is refused" with scenarios {
-  seconds = each("0", "86401", "1.5", "-1", "2s", "1e3", "ten", "99999999999999999999", "")
-  after_a_jam(() => {
-    ended = run_command("serve t m letters --time-limit {seconds}")
-    expect ended.exit_code == 2 and ended.stdout == "" and ended.stderr.contains("--time-limit")
-    expect read_file("m.progress") == jammed and read_file("m.progress.lock") is none
-  })
-}
-
-test "the other commands accept a time limit, and ignore it" with scenarios {
-  option = each("--time-limit 1", "--time-limit 30", "--time-limit 86400")
-  decision = each("confirm", "resend")
-  after_a_jam(() => {
-    for look in ["status t m", "show t m 101", "history m"] {
-      ended = run_command("{look} {option}")
-      expect ended.exit_code == 0 and ended == run_command(look)
-    }
-
-    expect run_command("{decision} m 102 {option}") == CommandResult {}
-    expect run_command("reprint m 101 {option}") == prints("1 put back in line")
-    expect run_command("cancel m {option}") == prints("1 taken out of line")
-  })
-}
-
-fn id_refused() -> CommandResult {
-  mistake(
-    "--id names a column and not a letter, so it's only for serve, status and show (see --help)"
-  )
-}
-
-test "cancel with --id takes back no reprint" with scenarios {
-  entries = `{"id": "101"}, {"id": "102"}, {"id": "103"}`
-  saved = `{"id_column": "account", "marks": {}, "history": [` + entries + "]}"
-  with_mailing(renewal, three_members, saved, () => {
-    expect run_command("cancel m --id 102") == id_refused()
-    expected = """
-      to reprint: 101 (line 2)
-      to reprint: 102 (line 3)
-      to reprint: 103 (line 4)
-      0 handed over, 3 in line, 0 uncertain, 0 set aside
-      """
-    expect run_command("status t m --id account") == prints(expected)
-  })
-}
-
-test "reprint and confirm with --id change no letter" with scenarios {
-  saved = `{"id_column": "account", `
-    + `"marks": {"101": "handed_over", "102": "handed_over", "103": "uncertain"}, `
-    + `"history": [{"id": "101"}, {"id": "102"}]}`
-  with_mailing(renewal, three_members, saved, () => {
-    expect run_command("reprint m --id 101 102") == id_refused()
-    expect run_command("confirm m 103 --id account") == id_refused()
-    expect run_command("history m --id 102") == id_refused()
-    expected = """
-      uncertain: 103 (line 4) may or may not have reached its reader
-        See it with `show`, and then `confirm` it if it was printed, or `resend` it.
-      2 handed over, 0 in line, 1 uncertain, 0 set aside
-      """
-    expect run_command("status t m") == prints(expected)
-    expect run_command("show t m 103 --id account") == prints("Dear Cy, renew by 3 May.")
-  })
-}
-
-test "after two dashes, --id is a letter's id" with scenarios {
-  after_a_jam(() => {
-    expect run_command("confirm m -- --id") == mistake(`no letter with the id "--id" is uncertain`)
-    expect run_command("confirm m -- --id 102").stderr.contains("too many arguments")
-  })
-}
-
 test "a letter has its values as they are, with their quotes, lines and braces" with scenarios {
   lines = [`To \textbf{{{name}}}`, `{{ address }}`, `Note: {{note}}. Write {{}}due}} for a date.`]
   table = """
@@ -591,13 +344,6 @@ test "a letter has its values as they are, with their quotes, lines and braces" 
   })
 }
 
-test "two ids that differ only by spaces are the same id" with scenarios {
-  with_mailing(renewal, four_members + " 102,Ed,5 May\n", () => {
-    expect run_command("serve t m letters")
-      == mistake("m: lines 3 and 6 have the same id, 102. Mend one, or choose a column with --id")
-  })
-}
-
 test "a range counts each letter once, and not one that was resent" with scenarios {
   saved = `{"id_column": "account", "marks": `
     + `{"101": "offered", "102": "handed_over", "103": "handed_over", "104": "handed_over"}, `
@@ -615,12 +361,5 @@ test "a range counts each letter once, and not one that was resent" with scenari
     expect run_command("status t m") == prints(expected)
     expect run_command("history m")
       == prints("1: 101\n2: 102\n3: 103\n4: 102, copy 2, confirmed\n5: 104")
-  })
-}
-
-test "a progress file that's cut off inside a mark gets no report" with scenarios {
-  with_mailing(renewal, four_members, `{"id_column": "account", "marks": {"101": "hand`, () => {
-    ended = run_command("serve t m letters")
-    expect ended.exit_code == 1 and ended.stdout == "" and ended.stderr.contains("damaged")
   })
 }
