@@ -7,7 +7,6 @@ import pty
 import signal
 import socket
 import subprocess
-import tempfile
 import termios
 import time
 import tty
@@ -25,12 +24,11 @@ def shell(command):
 
 
 def test_switching_to_another_mailing_leaves_its_progress_alone():
-    for set_up, path, switch in [
+    for set_up, path, switch in in_new_folders([
         ("ln -s jan current", "current/progress", "ln -sfn feb current"),
         ("mv jan current", "current/progress", "mv current jan; mv feb current"),
         ("ln -s jan/progress link", "link", "ln -sfn feb/progress link"),
-    ]:
-        os.chdir(tempfile.mkdtemp(dir="."))
+    ]):
         letters = write_mailing(3)
         shell(f"mkdir jan feb; {set_up}")
         write("feb/progress", FEBRUARY)
@@ -105,9 +103,7 @@ def test_switching_the_pipes_folder_leaves_the_other_server_alone():
 
 
 def start_reader(command):
-    reader = subprocess.Popen(command, shell=True, stdout=subprocess.PIPE)
-    servers.append(reader)
-    return reader
+    return spawn(command, shell=True, stdout=subprocess.PIPE)
 
 
 def test_pausing_the_terminal_splits_no_letter():
@@ -161,8 +157,7 @@ def held_up(kind, printed):
 
 def test_whatever_output_is_held_up_readers_are_kept_apart_and_all_of_it_arrives():
     streams = [["stdout"], ["stderr"], ["stdout", "stderr"]]
-    for kind, held in itertools.product(["terminal", "pager", "socket"], streams):
-        os.chdir(tempfile.mkdtemp(dir="."))
+    for kind, held in in_new_folders(itertools.product(["terminal", "pager", "socket"], streams)):
         letters = write_mailing(3)
         # These rows are set aside, and make each report larger than a pipe.
         write("table", Path("table").read_text() + "too,many\n" * 1000)
@@ -189,8 +184,7 @@ def test_whatever_output_is_held_up_readers_are_kept_apart_and_all_of_it_arrives
 
 
 def test_a_report_that_is_held_up_partway_outlasts_a_stop():
-    for make_output in [os.pipe, pty.openpty]:
-        os.chdir(tempfile.mkdtemp(dir="."))
+    for make_output in in_new_folders([os.pipe, pty.openpty]):
         letters = write_mailing(2)
         write("table", Path("table").read_text() + "too,many\n" * 1000)
         ours, theirs = make_output()
@@ -217,8 +211,7 @@ def test_a_report_that_cannot_be_written_does_not_pass_unnoticed():
 
 
 def test_a_pipe_that_is_moved_or_linked_gets_no_letter():
-    for give_name in [os.rename, os.link]:
-        os.chdir(tempfile.mkdtemp(dir="."))
+    for give_name in in_new_folders([os.rename, os.link]):
         write_mailing(1)
         server = start()
         give_name(PIPE, "other")

@@ -1,4 +1,4 @@
-"""What the scripts that serve through real pipes share. The built program is $PROGRAM."""
+"""What the scripts share. The built program is $PROGRAM."""
 import json
 import os
 import signal
@@ -11,7 +11,26 @@ import time
 PROGRAM = os.environ["PROGRAM"]
 PIPE = "letters"
 STOP_SIGNALS = [signal.SIGINT, signal.SIGTERM, signal.SIGHUP]
-servers = []
+TOP = os.getcwd()
+processes = []
+
+
+def enter_new_folder():
+    os.chdir(tempfile.mkdtemp(dir=TOP))
+
+
+def in_new_folders(cases):
+    """Gives each case an empty folder of its own to run in."""
+    for case in cases:
+        enter_new_folder()
+        yield case
+
+
+def spawn(command, **options):
+    """Starts a server, a reader or a writer, which is killed when the test ends."""
+    process = subprocess.Popen(command, **options)
+    processes.append(process)
+    return process
 
 
 def write(path, text):
@@ -40,8 +59,7 @@ def wait_until(condition):
 def start(*options, launcher=(), pipe=PIPE, stdout=None, stderr=None):
     command = [*launcher, PROGRAM, "serve", "template", "table", pipe, *options]
     with open("report", "w") as out, open("log", "a") as log:
-        server = subprocess.Popen(command, stdout=stdout or out, stderr=stderr or log)
-    servers.append(server)
+        server = spawn(command, stdout=stdout or out, stderr=stderr or log)
     wait_until(lambda: os.path.exists(pipe) or server.poll() is not None)
     return server
 
@@ -124,16 +142,15 @@ def run_tests(names):
             signal.signal(stop, lambda *_: None)
 
     signal.signal(signal.SIGALRM, give_up)
-    top = os.getcwd()
     for name, test in list(names.items()):
         if name.startswith("test_") and all(word in name for word in sys.argv[1:]):
-            os.chdir(tempfile.mkdtemp(dir=top))
+            enter_new_folder()
             began = time.monotonic()
             signal.alarm(180)
             try:
                 test()
             finally:
-                for process in servers:
+                for process in processes:
                     process.kill()
                     process.wait()
             print(f"{name}: {time.monotonic() - began:.1f} s", flush=True)

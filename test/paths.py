@@ -3,26 +3,22 @@
 import itertools
 import os
 import shlex
-import subprocess
-import tempfile
 from pathlib import Path
 
-PROGRAM = os.environ["PROGRAM"]
-TOP = os.getcwd()
+from harness import *
 
 # A mailing that hasn't begun, one with a letter still in line, and one with none.
 MARKS = [None, '{"1":"uncertain"}', '{"1":"uncertain","2":"handed_over"}']
 NOT_FOLDERS = ["no", "no/such", "folder/no", "no/../folder", "template", "dangling"]
 NOT_FILES = ["typo", "no/such", "template/no", "dangling"]
-wrong = []
 
 
-def set_up(marks):
-    os.chdir(tempfile.mkdtemp(dir=TOP))
+def set_up(saved):
+    enter_new_folder()
     Path("template").write_text("Dear {{name}}")
     Path("table").write_text("id,name\n1,Ann\n2,Bo\n")
-    if marks:
-        Path("table.progress").write_text(f'{{"id_column":"id","marks":{marks}}}')
+    if saved:
+        Path("table.progress").write_text(f'{{"id_column":"id","marks":{saved}}}')
     os.mkdir("folder")
     os.symlink("folder", "linked")
     os.symlink("gone", "dangling")
@@ -32,54 +28,45 @@ def on_disk():
     return {str(path): path.is_file() and path.read_bytes() for path in Path().rglob("*")}
 
 
-def run(command):
-    """Returns the exit code, the output and the errors. A server that's waiting is killed."""
-    try:
-        ended = subprocess.run([PROGRAM, *shlex.split(command)], capture_output=True, timeout=30)
-    except subprocess.TimeoutExpired:
-        return None, b"", b""
-    return ended.returncode, ended.stdout, ended.stderr
-
-
-def expect_refusal(marks, command, named):
-    set_up(marks)
+def expect_refusal(saved, command, named):
+    set_up(saved)
     before = on_disk()
-    code, output, errors = run(command)
+    ended = run(*shlex.split(command))
     changed = sorted({name for name, _ in before.items() ^ on_disk().items()})
-    if (code, output, changed) != (2, b"", []) or named.encode() not in errors:
-        wrong.append(f"{command}, with {marks=}: {code=} {output=} {errors=} {changed=}")
+    assert (ended.returncode, ended.stdout, changed) == (2, "", []), (saved, ended, changed)
+    assert named in ended.stderr, (saved, ended)
 
 
 def test_a_pipe_with_no_folder_is_refused_and_changes_nothing():
-    for marks, folder, name in itertools.product(MARKS, NOT_FOLDERS, ["letters", ""]):
-        expect_refusal(marks, f"serve template table {folder}/{name}", named=folder)
+    for saved, folder, name in itertools.product(MARKS, NOT_FOLDERS, ["letters", ""]):
+        expect_refusal(saved, f"serve template table {folder}/{name}", named=folder)
 
 
 def test_a_pipe_can_be_in_any_folder_that_exists():
-    for folder in [".", "folder", "folder/", "folder/.", "folder/..", "linked", shlex.quote(TOP)]:
+    for folder in [".", "folder", "folder/", "folder/.", "folder/..", "linked", TOP]:
         set_up(MARKS[-1])
-        code, _, errors = run(f"serve template table {folder}/letters")
-        assert code == 3, (folder, code, errors)
+        ended = run("serve", "template", "table", f"{folder}/letters")
+        assert ended.returncode == 3, ended
 
 
 def test_an_input_that_cannot_be_read_is_refused_and_changes_nothing():
     commands = ["serve {} {} letters", "serve {} {} letters --progress table.progress"]
-    for marks, command, typo in itertools.product(MARKS, commands, [*NOT_FILES, "folder"]):
-        expect_refusal(marks, command.format("template", typo), named=typo)
-        expect_refusal(marks, command.format(typo, "table"), named=typo)
+    for saved, command, typo in itertools.product(MARKS, commands, [*NOT_FILES, "folder"]):
+        expect_refusal(saved, command.format("template", typo), named=typo)
+        expect_refusal(saved, command.format(typo, "table"), named=typo)
 
 
 def test_a_command_that_needs_a_progress_file_is_refused_without_one_and_changes_nothing():
     for command in ["confirm {} 1", "resend {} 1", "history {}", "reprint {} 1", "cancel {}"]:
         expect_refusal(None, command.format("table"), named="table.progress")
-        for marks, typo in itertools.product(MARKS, NOT_FILES):
-            expect_refusal(marks, command.format(typo), named=f"{typo}.progress")
-            expect_refusal(marks, command.format(f"table --progress {typo}"), named=typo)
+        for saved, typo in itertools.product(MARKS, NOT_FILES):
+            expect_refusal(saved, command.format(typo), named=f"{typo}.progress")
+            expect_refusal(saved, command.format(f"table --progress {typo}"), named=typo)
 
 
 def test_a_wrong_time_limit_is_refused_and_changes_nothing():
-    for marks, seconds in itertools.product(MARKS, ["0", "86401", "1.5", "-1", "''", "' 1'", ""]):
-        expect_refusal(marks, f"serve template table letters --time-limit {seconds}", "--time-limit")
+    for saved, seconds in itertools.product(MARKS, ["0", "86401", "1.5", "-1", "''", "' 1'", ""]):
+        expect_refusal(saved, f"serve template table letters --time-limit {seconds}", "--time-limit")
 
 
 def test_id_is_refused_wherever_it_stands_by_each_command_that_reads_no_table():
@@ -99,12 +86,8 @@ def test_a_look_with_no_progress_file_changes_nothing():
     for look, typo in itertools.product(looks, NOT_FILES):
         set_up(None)
         before = on_disk()
-        run(f"{look} --progress {typo}")
-        if on_disk() != before:
-            wrong.append(f"{look} --progress {typo}: left {on_disk().keys() - before.keys()}")
+        ended = run(*look.split(), "--progress", typo)
+        assert on_disk() == before, ended
 
 
-for name, test in list(globals().items()):
-    if name.startswith("test_"):
-        test()
-assert not wrong, f"{len(wrong)} went wrong:\n" + "\n".join(wrong)
+run_tests(globals())

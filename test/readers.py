@@ -10,7 +10,6 @@ import select
 import signal
 import stat
 import subprocess
-import tempfile
 import threading
 import time
 
@@ -29,8 +28,8 @@ def test_a_long_mailing_read_as_fast_as_possible():
 
 def test_readers_that_quit_anywhere_and_reopen_at_once():
     rng = random.Random(1)
-    for repeats in [1, 400, 30_000]:  # The last makes a letter several times the size of a pipe.
-        os.chdir(tempfile.mkdtemp(dir="."))
+    # The last makes a letter several times the size of a pipe.
+    for repeats in in_new_folders([1, 400, 30_000]):
         letters = write_mailing(40, repeats)
         server = start()
         for letter in letters:
@@ -97,8 +96,7 @@ def test_a_crash_leaves_one_letter_for_the_clerk():
     assert "uncertain: m1 (line 3)" in run("status", "template", "table").stdout
 
     # This reader is already blocked in its open when the server comes back.
-    early = subprocess.Popen(["cat", PIPE], stdout=subprocess.PIPE)
-    servers.append(early)
+    early = spawn(["cat", PIPE], stdout=subprocess.PIPE)
     time.sleep(0.2)
     server = start()
     assert early.communicate(timeout=30)[0] == letters[2]
@@ -146,8 +144,8 @@ def test_kills_at_random_lose_no_letter_and_repeat_none():
 
 
 def test_moving_the_columns_between_runs_repeats_no_letter():
-    for options, header, rows in [([], "id,name", "1,Ann\n"), (["--id", "id"], "name,id", "Ann,1\n")]:
-        os.chdir(tempfile.mkdtemp(dir="."))
+    layouts = [([], "id,name", "1,Ann\n"), (["--id", "id"], "name,id", "Ann,1\n")]
+    for options, header, rows in in_new_folders(layouts):
         write("template", "Dear {{name}}")
         write("table", f"{header}\n{rows}")
         server = start(*options)
@@ -219,8 +217,7 @@ def test_a_run_ends_with_3_until_the_row_that_was_set_aside_is_mended():
 
 
 def test_a_signal_lets_the_reader_finish():
-    for stop in STOP_SIGNALS:
-        os.chdir(tempfile.mkdtemp(dir="."))
+    for stop in in_new_folders(STOP_SIGNALS):
         letters = write_mailing(2, repeats=30_000)
         server = start()
         reader = connect()
@@ -311,11 +308,10 @@ def test_what_an_earlier_program_left_in_the_pipe_reaches_no_reader():
 def test_a_pipe_is_taken_over_only_if_it_is_empty_and_has_no_other_name():
     states = itertools.product([b"", b"scrap"], [False, True], [False, True], [False, True])
     wrong = []
-    for left, has_writer, has_reader, has_other_name in states:
+    for left, has_writer, has_reader, has_other_name in in_new_folders(states):
         if left and not has_writer and not has_reader:
             continue  # The system empties a pipe that nobody has open.
 
-        os.chdir(tempfile.mkdtemp(dir="."))
         letters = write_mailing(1)
         make_pipe()
         if has_other_name:
@@ -354,8 +350,7 @@ def test_a_pipe_is_taken_over_only_if_it_is_empty_and_has_no_other_name():
 def test_a_writer_that_was_waiting_on_the_pipe_adds_nothing_to_a_letter():
     letters = write_mailing(1)
     make_pipe()
-    feeder = subprocess.Popen(["sh", "-c", f"echo Dear Flo > {PIPE}"])
-    servers.append(feeder)
+    feeder = spawn(["sh", "-c", f"echo Dear Flo > {PIPE}"])
     time.sleep(0.5)
     server = start()
     feeder_wrote = feeder.wait(30) == 0
