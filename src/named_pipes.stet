@@ -81,7 +81,8 @@ fn NamedPipes.check_folder(self) {
   }
 }
 
-fn NamedPipes.name_of(self, pipe: PipeId) -> Path {
+// A pipe's private name. Each call checks the folder on disk, and fails if it's no longer ours.
+fn NamedPipes.checked_name(self, pipe: PipeId) -> Path {
   @check_folder()
   "{@folder}/{pipe}"
 }
@@ -114,7 +115,7 @@ fn has_unread(name: Path) -> Bool {
 // A pipe only opens as a file by a name that's written in the source, so it's lent one.
 fn NamedPipes.open_as_file(self, pipe: PipeId) -> system.OpenFile {
   link: Path = "{@folder}/late"
-  file_details.make_hard_link(@name_of(pipe), link)
+  file_details.make_hard_link(@checked_name(pipe), link)
   opened = Disk.open(:path(link), :read, :private)
   unlink(link)
   match take opened {
@@ -126,7 +127,7 @@ fn NamedPipes.open_as_file(self, pipe: PipeId) -> system.OpenFile {
 // Empties the pipe by one read. That takes a file, because a stream is read 64 KB at a time, and a
 // reader can make its pipe hold more.
 fn NamedPipes.discard(self, pipe: PipeId, max_bytes: Size) -> Size {
-  name = @name_of(pipe)
+  name = @checked_name(pipe)
   reader = @open_as_file(pipe)
   var unread = List.filled(max_bytes, blank)
   while has_unread(name) {
@@ -144,13 +145,13 @@ fn NamedPipes.discard(self, pipe: PipeId, max_bytes: Size) -> Size {
 }
 
 fn NamedPipes.hold(edit self, pipe: PipeId) {
-  _reader = open_end(@name_of(pipe), :reads)
-  @writers[pipe] = open_end(@name_of(pipe), :writes)
+  _reader = open_end(@checked_name(pipe), :reads)
+  @writers[pipe] = open_end(@checked_name(pipe), :writes)
 }
 
 pub NamedPipes is Pipes {
   fn create(edit self, pipe: PipeId) fails io.Error {
-    file_details.make_pipe(@name_of(pipe), owner_only)
+    file_details.make_pipe(@checked_name(pipe), owner_only)
     @hold(pipe)
   }
 
@@ -160,22 +161,22 @@ pub NamedPipes is Pipes {
     if found.user != Process.user() { fail io.error(@path, :denied) }
     if found.links > 1 { fail UnsafePipe.has_other_name }
 
-    file_details.make_hard_link(@path, @name_of(pipe))
+    file_details.make_hard_link(@path, @checked_name(pipe))
     @hold(pipe)
     true
   }
 
   fn publish(edit self, pipe: PipeId) fails io.Error {
     found = @at_path()
-    wanted = file_details.metadata(@name_of(pipe), follow: false)
+    wanted = file_details.metadata(@checked_name(pipe), follow: false)
     if is_same_file(found, wanted) {
       // An adopted pipe isn't changed, or ours to remove, until now.
-      if not @is_ours(found) { file_details.chmod(@name_of(pipe), owner_only) }
+      if not @is_ours(found) { file_details.chmod(@checked_name(pipe), owner_only) }
     } else {
       if found is not none and not @is_ours(found) { fail io.error(@path, :exists) }
 
       link: Path = "{@folder}/next"
-      file_details.make_hard_link(@name_of(pipe), link)
+      file_details.make_hard_link(@checked_name(pipe), link)
       rename(link, @path)
     }
 
@@ -187,20 +188,23 @@ pub NamedPipes is Pipes {
   }
 
   fn has_reader(self, pipe: PipeId) -> Bool fails io.Error {
-    _ = open_end(@name_of(pipe), :writes) catch io.Error { reason: :closed, .. } { return false }
+    _ = open_end(@checked_name(pipe), :writes) catch io.Error { reason: :closed, .. } {
+      return false
+    }
+
     true
   }
 
   fn has_other_name(self, pipe: PipeId) -> Bool fails io.Error {
     // Asked second, this could miss a removed name that had just been counted among the links.
     public = @at_path()
-    name = @name_of(pipe)
+    name = @checked_name(pipe)
     found = file_details.metadata(name, follow: false) else fail io.error(name, :missing)
     found.links > if is_same_file(public, found) { 2 } else { 1 }
   }
 
   fn is_empty(self, pipe: PipeId) -> Bool fails io.Error {
-    if has_unread(@name_of(pipe)) { return false }
+    if has_unread(@checked_name(pipe)) { return false }
     @check_folder()  // This answer hands a letter over, so it mustn't be about another's pipe.
     true
   }
@@ -219,6 +223,6 @@ pub NamedPipes is Pipes {
 
   fn close(edit self, pipe: PipeId) fails io.Error {
     _ = @writers.swap_remove(pipe)
-    unlink(@name_of(pipe))
+    unlink(@checked_name(pipe))
   }
 }
