@@ -128,6 +128,27 @@ pub fn Table.find(self, id: Str) -> read Recipient? {
   @recipients.first_where(recipient => recipient.id == id)
 }
 
+// Returns the line of each of these distinct ids, or none for one that has no row. It takes one
+// pass, since they may be a whole mailing's, which is too many to search the table for.
+pub fn Table.lines_of(self, ids: [Text]) -> List<Size?> {
+  claim result.size == ids.size
+
+  var position_of = Map<Text, Size>()
+  position_of.reserve(ids.size)
+  for at, id in ids { position_of[id] = at }
+
+  var lines = List<Size?>.filled(ids.size, none), left = ids.size
+  for recipient in @recipients {
+    if left == 0 { break }
+    if position_of.get(recipient.id) is some(at) and lines[at] is none {
+      lines[at] = recipient.line
+      left -= 1
+    }
+  }
+
+  lines
+}
+
 // What the clerk is told that a row lacks.
 pub type Label = Text where not it.is_empty()
 

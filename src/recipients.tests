@@ -20,6 +20,11 @@ test "another column can hold the ids" {
   expect Table.parse(source, "number") fails TableError.no_id_column("number")
 }
 
+test "each id's line is found, whatever their order, and one with no row has none" {
+  table = Table.parse("id\na\nb\nc\n")
+  expect table.lines_of(["c", "gone", "a"]) == [4, none, 2]
+}
+
 test "ids can be in a column with no name, unless another could be taken for it" {
   expect Table.parse(",name\n1,Ann\n").id_column == ""
   expect Table.parse("name,\nAnn,1\n", "").find("1")?.line == 2

@@ -10,7 +10,7 @@ pub fn print(mailing: Mailing, progress: Progress) -> Bool {
     if mark == :uncertain { print_uncertain(id: id) called }
   }
 
-  claim before print_uncertain(_, id) { progress.marks.get(id) == :uncertain }
+  claim before print_uncertain(id, _) { progress.marks.get(id) == :uncertain }
 
   // So is every letter that awaits a reprint.
   claim every id: Text {
@@ -33,22 +33,19 @@ pub fn print(mailing: Mailing, progress: Progress) -> Bool {
 
   // These come from the marks, so that one whose row has since been removed is still shown.
   uncertain = progress.ids_marked(:uncertain)
-  for id in uncertain { print_uncertain(mailing, id) }
+  for at, line in mailing.table.lines_of(uncertain) { print_uncertain(uncertain[at], line) }
 
   if not uncertain.is_empty() {
     Console.line("  See it with `show`, and then `confirm` it if it was printed, or `resend` it.")
   }
 
-  for id in progress.ids_marked(:offered) {
-    Console.line("being read: {id} ({locate(mailing, id)})")
+  being_read = progress.ids_marked(:offered)
+  for at, line in mailing.table.lines_of(being_read) {
+    Console.line("being read: {being_read[at]} ({describe_line(line)})")
   }
 
   to_reprint = progress.ids_to_reprint()
-  if not to_reprint.is_empty() {
-    // A whole mailing may be back in line, which is too many to search the table for.
-    lines = Map.of(mailing.table.recipients, recipient => (recipient.id, recipient.line))
-    for id in to_reprint { print_to_reprint(id, lines.get(id)) }
-  }
+  for at, line in mailing.table.lines_of(to_reprint) { print_to_reprint(to_reprint[at], line) }
 
   var set_aside = 0
   for recipient in mailing.table.recipients {
@@ -67,10 +64,10 @@ pub fn print(mailing: Mailing, progress: Progress) -> Bool {
   uncertain.size > 0 or set_aside > 0
 }
 
-fn print_uncertain(mailing: Mailing, id: Str) {
+fn print_uncertain(id: Str, line: Size?) {
   claim Console.line called
 
-  Console.line("uncertain: {id} ({locate(mailing, id)}) may or may not have reached its reader")
+  Console.line("uncertain: {id} ({describe_line(line)}) may or may not have reached its reader")
 }
 
 fn print_to_reprint(id: Str, line: Size?) {
@@ -84,8 +81,6 @@ fn print_set_aside(recipient: Recipient, problem: Problem) {
 
   Console.line("set aside: {recipient.id} (line {recipient.line}) has {problem}")
 }
-
-fn locate(mailing: Mailing, id: Str) -> LogLine { describe_line(mailing.table.find(id)?.line) }
 
 fn describe_line(line: Size?) -> LogLine {
   number = line else return "no longer in the table"
