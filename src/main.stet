@@ -1,7 +1,8 @@
 // next-letter COMMAND ...
 //
 // Exits with 1 if something failed, with 2 for a mistake in the command line or an input, and with
-// 3 if it has served all that it can, but some letters are uncertain or set aside.
+// 3 if it has served all that it can, but some letters are uncertain or set aside. The runtime
+// exits with 101 if a print is lost.
 import cli
 import io
 import sockets
