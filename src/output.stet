@@ -76,8 +76,8 @@ fn deliver() {
 
 // If a write fails, the text is printed again the ordinary way, which a broken stream can't hold
 // up. On standard output that's expected to fail too, and it's how the runtime learns of the loss.
-// The run then ends as `status` would: by SIGPIPE if the pipe was closed, and otherwise
-// with 101 when it exits. On standard error it's a last try, and the only one if `stderr` is none.
+// The run then ends as `status` would: by SIGPIPE if the pipe was closed, and otherwise with 101
+// when it exits. On standard error it's a last try, and the only one if `stderr` is none.
 fn write(batch: [Line], stderr: net.ConnId?) {
   text = batch.map(line => "{line.text}\n").join("")
   if not batch[0].is_log {
